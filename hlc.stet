@@ -16,6 +16,18 @@ pub Stamp<Node: Ordered + Copy + Owned + Shown> is Shown {
   fn text(self) -> Text { "{@time}#{@counter}@{@node}" }
 }
 
+// How far ahead of the supplied time a peer's stamp may be.
+pub type Limit = Duration where it >= 0s
+
+// A peer's stamp was refused because it's `ahead` of the supplied time by more than `max_ahead`.
+pub data TooFarAhead { ahead: Duration, max_ahead: Duration }
+
+TooFarAhead is Shown {
+  fn text(self) -> LogLine {
+    "the peer's stamp is {@ahead} ahead, and max_ahead is {@max_ahead}"
+  }
+}
+
 // A stamp was refused because the counter has run out at `time`. A later supplied time restarts it.
 pub data CounterOverflow { time: Moment }
 
@@ -28,22 +40,22 @@ CounterOverflow is Shown {
 // One node's clock. It's unique because a copy would issue the same stamps again.
 pub unique type HybridClock<Node: Ordered + Copy + Owned> {
   pub readonly node: Node,
-  // The last stamp that it issued.
-  pub readonly last: Stamp<Node>?,
+  pub readonly max_ahead: Limit,
+  pub readonly last: Stamp<Node>?,  // The last stamp that it issued.
 }
+  claim every method { identical(@node, old @node) and @max_ahead == old @max_ahead }
 
 // Starts a clock for a node that has never issued a stamp. Each node needs its own identifier.
-pub fn HybridClock.new(take node: Node) -> HybridClock<Node> {
-  claim identical(result.node, old node) and result.last is none
+pub fn HybridClock.new(take node: Node, max_ahead: Limit) -> HybridClock<Node> {
+  claim identical(result.node, old node) and result.max_ahead == max_ahead and result.last is none
 
-  HybridClock { node, last: none }
+  HybridClock { node, max_ahead, last: none }
 }
 
 // Returns a stamp for a local event, such as a write or the sending of a message.
 pub fn HybridClock.tick(edit self, now: Moment) -> Stamp<Node> fails CounterOverflow {
   claim fails == is_exhausted(old @last, now)
   claim if fails { identical(self, old self) }
-  claim identical(@node, old @node)
   claim if succeeds {
     identical(@last, some(result)) and identical(result.node, @node)
   }
@@ -51,15 +63,57 @@ pub fn HybridClock.tick(edit self, now: Moment) -> Stamp<Node> fails CounterOver
   claim if succeeds and old @last is some(last) { result > last }
   claim if succeeds { result.time == time_reached(old @last, now) }
 
-  var time = now, counter: u32 = 0
-  if @last is some(last) and last.time >= now {
-    time = last.time
-    counter = last.counter.checked_add(1) else fail CounterOverflow { time }
+  @issue(if @last is some(last) { last.reading().next(now) } else { Reading.first(now) })
+}
+
+// Accepts a peer's stamp, and returns a later one for the event of receiving it. A stamp from the
+// past is never too distant, and one that's exactly `max_ahead` ahead is accepted.
+pub fn HybridClock.receive(edit self, peer: Stamp<Node>, now: Moment) -> Stamp<Node>
+    fails TooFarAhead | CounterOverflow {
+  spec is_distant = peer.time - now > old @max_ahead
+  spec time = max(time_reached(old @last, now), peer.time)
+
+  claim (fails TooFarAhead) == is_distant
+  claim fails == (is_distant or is_exhausted(old @last, time) or is_exhausted(some(peer), time))
+  claim if fails { identical(self, old self) }
+  claim if succeeds {
+    identical(@last, some(result)) and identical(result.node, @node)
   }
 
-  stamp = Stamp { time, counter, node: @node }
+  claim if succeeds and old @last is some(last) { result > last }
+  claim if succeeds { result > peer and result.time == time }
+
+  // This is measured from `now` and not from the last stamp, or else a series of stamps could drag
+  // the clock any distance ahead.
+  ahead = peer.time - now
+  if ahead > @max_ahead { fail TooFarAhead { ahead, max_ahead: @max_ahead } }
+
+  latest = if @last is some(last) { max(last.reading(), peer.reading()) } else { peer.reading() }
+  @issue(latest.next(now))
+}
+
+fn HybridClock.issue(edit self, reading: Reading) -> Stamp<Node> {
+  stamp = Stamp { time: reading.time, counter: reading.counter, node: @node }
   @last = stamp
   stamp
+}
+
+// A stamp without its node. A new stamp always has a later reading than its causes, so that it
+// sorts after them whichever nodes they came from.
+data Reading { time: Moment, counter: u32 }
+
+Reading is Ordered
+
+fn Stamp.reading(self) -> Reading { Reading { time: @time, counter: @counter } }
+
+fn Reading.first(time: Moment) -> Reading { Reading { time, counter: 0 } }
+
+// Returns the earliest reading that's later than this one and isn't behind `now`. A full counter
+// doesn't carry into the time, since that could put a stamp beyond the limit.
+fn Reading.next(self, now: Moment) -> Reading {
+  if now > @time { return Reading.first(now) }
+  counter = @counter.checked_add(1) else fail CounterOverflow { time: @time }
+  Reading { time: @time, counter }
 }
 
 // The claims above are written in terms of these definitions, which are never compiled.

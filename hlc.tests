@@ -23,7 +23,7 @@ expect "{stamp(1500, 2, "oslo")}" == "1970-01-01T00:00:01.500Z#2@oslo"
 
 const top: u32 = 0xffff_ffff
 
-fn new_clock() -> HybridClock<Text> { HybridClock<Text>.new("me") }
+fn new_clock() -> HybridClock<Text> { HybridClock<Text>.new("me", max_ahead: 100ms) }
 
 test "the counter counts events until the time moves on" {
   var clock = new_clock()
@@ -58,3 +58,83 @@ test "a full counter refuses events until the time moves on" {
 
 expect "{CounterOverflow { time: at(10) }}"
   == "the clock's counter has run out until the time is past 1970-01-01T00:00:00.010Z"
+
+// Returns a clock whose last stamp has this time and counter.
+fn clock_at(ms: Int, counter: u32) -> HybridClock<Text> {
+  var clock = new_clock()
+  clock.last = stamp(ms, counter, "me")
+  clock
+}
+
+// The peer's identifier sorts on either side of ours, and makes no difference.
+fn reply_to(ms: Int, counter: u32, now: Int) -> Stamp<Text> {
+  var clock = clock_at(50, 5)
+  clock.receive(stamp(ms, counter, each("a", "z")), at(now))
+}
+
+test "a received stamp is followed by one that's later than it, the last stamp and the time" {
+  expect reply_to(60, 2, now: 40) == stamp(60, 3, "me")
+  expect reply_to(60, 2, now: 60) == stamp(60, 3, "me")
+  expect reply_to(45, 9, now: 40) == stamp(50, 6, "me")
+  expect reply_to(50, 9, now: 40) == stamp(50, 10, "me")
+  expect reply_to(50, 2, now: 40) == stamp(50, 6, "me")
+  expect reply_to(60, 2, now: 70) == stamp(70, 0, "me")
+}
+
+test "a peer may be exactly the limit ahead, and no more" {
+  var clock = new_clock()
+  expect clock.receive(stamp(100, 0, "peer"), at(0) - 1us) fails TooFarAhead {
+    ahead: 100ms + 1us,
+    max_ahead: 100ms,
+  }
+
+  expect clock.last is none
+  expect clock.receive(stamp(100, 0, "peer"), at(0)) == stamp(100, 1, "me")
+}
+
+test "a limit of zero accepts only stamps that aren't ahead" {
+  var clock = HybridClock<Text>.new("me", max_ahead: 0s)
+  expect clock.receive(stamp(10, 0, "peer"), at(10)) == stamp(10, 1, "me")
+  expect clock.receive(stamp(11, 0, "peer"), at(10)) fails TooFarAhead { .. }
+  expect Limit.of(-1us) is none
+}
+
+test "a series of stamps can't drag the clock beyond the limit" {
+  var clock = new_clock()
+  expect clock.receive(stamp(90, 0, "peer"), at(0)) == stamp(90, 1, "me")
+  expect clock.receive(stamp(180, 0, "peer"), at(0)) fails TooFarAhead { .. }
+  expect clock.tick(at(0)) == stamp(90, 2, "me")
+}
+
+test "the limit is measured from the supplied time after that jumps backwards" {
+  var clock = clock_at(9000, 0)
+  expect clock.receive(stamp(8000, 0, "peer"), at(0)) fails TooFarAhead { .. }
+  expect clock.receive(stamp(100, 0, "peer"), at(0)) == stamp(9000, 1, "me")
+}
+
+test "a full counter is refused only if the new stamp would have its time" {
+  var clock = clock_at(50, 5)
+  expect clock.receive(stamp(60, top, "peer"), at(60)) fails CounterOverflow { time: at(60) }
+  expect clock.receive(stamp(900, top, "peer"), at(60)) fails TooFarAhead { .. }
+  expect clock.receive(stamp(49, top, "peer"), at(40)) == stamp(50, 6, "me")
+  expect clock.receive(stamp(60, top, "peer"), at(61)) == stamp(61, 0, "me")
+
+  var full = clock_at(50, top)
+  expect full.receive(stamp(50, 0, "peer"), at(40)) fails CounterOverflow { time: at(50) }
+  expect full.receive(stamp(51, 0, "peer"), at(40)) == stamp(51, 1, "me")
+}
+
+test "the first and last of all times are compared exactly" {
+  first = Moment.checked_from_micros(-(1 << 59)) else panic("the first Moment")
+  last = Moment.checked_from_micros(1 << 59) else panic("the last Moment")
+  peer = Stamp<Text> { time: last, counter: 0, node: "peer" }
+
+  var strict = HybridClock<Text>.new("me", max_ahead: last - first - 1us)
+  expect strict.receive(peer, first) fails TooFarAhead { .. }
+
+  var lenient = HybridClock<Text>.new("me", max_ahead: last - first)
+  expect lenient.receive(peer, first) == Stamp<Text> { time: last, counter: 1, node: "me" }
+}
+
+expect "{TooFarAhead { ahead: 2s, max_ahead: 500ms }}"
+  == "the peer's stamp is 2s ahead, and max_ahead is 500ms"
