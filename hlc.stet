@@ -41,7 +41,7 @@ CounterOverflow is Shown {
 pub unique type HybridClock<Node: Ordered + Copy + Owned> {
   pub readonly node: Node,
   pub readonly max_ahead: Limit,
-  pub readonly last: Stamp<Node>?,  // The last stamp that it issued.
+  pub readonly last: Stamp<Node>?,  // The last stamp that it issued, or else resumed from.
 }
   claim every method { identical(@node, old @node) and @max_ahead == old @max_ahead }
 
@@ -50,6 +50,21 @@ pub fn HybridClock.new(take node: Node, max_ahead: Limit) -> HybridClock<Node> {
   claim identical(result.node, old node) and result.max_ahead == max_ahead and result.last is none
 
   HybridClock { node, max_ahead, last: none }
+}
+
+// Starts a clock whose stamps all come after `saved`, which has to be no earlier than any stamp
+// that this node has used. It may be another node's, such as the greatest in a replicated log.
+//
+// The limit isn't applied to `saved`, so a node can restart after its time has gone backwards.
+pub fn HybridClock.resume(
+  take node: Node,
+  max_ahead: Limit,
+  take saved: Stamp<Node>,
+) -> HybridClock<Node> {
+  claim identical(result.node, old node) and result.max_ahead == max_ahead
+  claim identical(result.last, some(old saved))
+
+  HybridClock { node, max_ahead, last: saved }
 }
 
 // Returns a stamp for a local event, such as a write or the sending of a message.

@@ -25,6 +25,11 @@ const top: u32 = 0xffff_ffff
 
 fn new_clock() -> HybridClock<Text> { HybridClock<Text>.new("me", max_ahead: 100ms) }
 
+// Returns a clock whose last stamp has this time and counter.
+fn clock_at(ms: Int, counter: u32) -> HybridClock<Text> {
+  HybridClock<Text>.resume("me", max_ahead: 100ms, saved: stamp(ms, counter, "me"))
+}
+
 test "the counter counts events until the time moves on" {
   var clock = new_clock()
   expect clock.last is none
@@ -48,8 +53,7 @@ test "the first stamp has the supplied time, even before 1970" {
 }
 
 test "a full counter refuses events until the time moves on" {
-  var clock = new_clock()
-  clock.last = stamp(10, top - 1, "me")
+  var clock = clock_at(10, top - 1)
   expect clock.tick(at(10)) == stamp(10, top, "me")
   expect clock.tick(at(each(9, 10))) fails CounterOverflow { time: at(10) }
   expect clock.last == stamp(10, top, "me")
@@ -58,13 +62,6 @@ test "a full counter refuses events until the time moves on" {
 
 expect "{CounterOverflow { time: at(10) }}"
   == "the clock's counter has run out until the time is past 1970-01-01T00:00:00.010Z"
-
-// Returns a clock whose last stamp has this time and counter.
-fn clock_at(ms: Int, counter: u32) -> HybridClock<Text> {
-  var clock = new_clock()
-  clock.last = stamp(ms, counter, "me")
-  clock
-}
 
 // The peer's identifier sorts on either side of ours, and makes no difference.
 fn reply_to(ms: Int, counter: u32, now: Int) -> Stamp<Text> {
@@ -138,3 +135,23 @@ test "the first and last of all times are compared exactly" {
 
 expect "{TooFarAhead { ahead: 2s, max_ahead: 500ms }}"
   == "the peer's stamp is 2s ahead, and max_ahead is 500ms"
+
+test "a clock resumes after its saved stamp, even if the time was lost in the restart" {
+  var before = new_clock()
+  saved = before.tick(at(9000))
+  var after = HybridClock<Text>.resume("me", max_ahead: 100ms, saved)
+  expect after.last == saved
+  expect after.tick(at(0)) == stamp(9000, 1, "me")
+  expect after.tick(at(9001)) == stamp(9001, 0, "me")
+}
+
+test "a clock that resumes from a peer's stamp keeps its own identifier" {
+  var clock = HybridClock<Text>.resume("me", max_ahead: 100ms, saved: stamp(50, 5, each("a", "z")))
+  expect clock.tick(at(50)) == stamp(50, 6, "me")
+}
+
+test "a lowered limit applies to peers at once, and doesn't undo the saved stamp" {
+  var clock = HybridClock<Text>.resume("me", max_ahead: 10ms, saved: stamp(90, 0, "me"))
+  expect clock.tick(at(0)) == stamp(90, 1, "me")
+  expect clock.receive(stamp(11, 0, "peer"), at(0)) fails TooFarAhead { .. }
+}
