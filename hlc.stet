@@ -3,6 +3,9 @@
 
 pub module
 
+import bytes { Bytes }
+import json { Json }
+
 must not panic
 
 // Stamps are ordered by time, then by counter, and then by node, so the fields have to stay in this
@@ -10,6 +13,8 @@ must not panic
 pub data Stamp<Node: Ordered + Copy + Owned> { time: Moment, counter: u32, node: Node }
 
 Stamp is Ordered
+pub Stamp<Node: Ordered + Copy + Owned + Json> is Json
+pub Stamp<Node: Ordered + Copy + Owned + Bytes<For>> is Bytes
 
 // The text is for people to read, and doesn't sort as stamps do.
 pub Stamp<Node: Ordered + Copy + Owned + Shown> is Shown {

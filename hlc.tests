@@ -1,3 +1,6 @@
+import bytes
+import json
+
 fn at(ms: Int) -> Moment { Moment.from_ms(ms) }
 
 fn stamp(ms: Int, counter: u32, node: Str) -> Stamp<Text> { Stamp { time: at(ms), counter, node } }
@@ -154,4 +157,30 @@ test "a lowered limit applies to peers at once, and doesn't undo the saved stamp
   var clock = HybridClock<Text>.resume("me", max_ahead: 10ms, saved: stamp(90, 0, "me"))
   expect clock.tick(at(0)) == stamp(90, 1, "me")
   expect clock.receive(stamp(11, 0, "peer"), at(0)) fails TooFarAhead { .. }
+}
+
+test "a stamp's JSON has its time, counter and node" {
+  text = `{"time":"1970-01-01T00:00:01.500Z","counter":2,"node":"oslo"}`
+  expect json.encode(stamp(1500, 2, "oslo")) == text
+  expect json.decode<Stamp<Text>>(text) == stamp(1500, 2, "oslo")
+}
+
+test "a counter that's out of range isn't read" {
+  counter = each(-1, 1 << 32)
+  text = `{"time":"1970-01-01T00:00:01.500Z","node":"oslo","counter":` + "{counter}" + `}`
+  expect json.try_decode<Stamp<Text>>(text) is none
+}
+
+fn reads_back(sent: Stamp<Text>) -> Bool {
+  json.try_decode<Stamp<Text>>(json.encode(sent)) == sent
+    and bytes.try_decode<Stamp<Text>>(bytes.encode(sent)) == sent
+}
+
+test "a stamp is read back exactly from JSON and from bytes" (sent: Stamp<Text>) {
+  expect reads_back(sent)
+}
+
+test "no microsecond is lost from a stamp, however far it is from 1970" {
+  time = Moment.checked_from_micros(each(-(1 << 59), -1, 1, 1 << 59)) else panic("a Moment")
+  expect reads_back(Stamp { time, counter: top, node: "oslo" })
 }
