@@ -1,0 +1,94 @@
+// Tests of several clocks or tasks together, which use the package as its users do.
+import hlc { CounterOverflow, HybridClock, Stamp, TooFarAhead }
+import tasks
+
+const max_ahead = 3us
+const top = 0xffff_ffff
+
+// The ranges are small, so that ties and stamps at the limit are common.
+type Node = Int where 0 <= it <= 2
+type Micros = Int where -4 <= it <= 4
+type Counter = u32 where it <= 2 or it >= top - 2
+
+type Action = tick | hear(u8) | hear_stranger(Micros, Counter) | restart
+data Step { node: Node, now: Micros, action: Action }
+
+type Outcome = issued(Stamp<Int>) | too_far_ahead | overflow
+
+fn at(micros: Int) -> Moment { Moment.epoch() + micros * 1us }
+
+// The model keeps every stamp that its node has issued or accepted, and searches them all.
+fn expected(node: Int, history: [Stamp<Int>], peer: Stamp<Int>?, now: Moment) -> Outcome {
+  var causes = copy history
+  if peer is some(received) {
+    if received.time > now + max_ahead { return :too_far_ahead }
+    causes.push(received)
+  }
+
+  time = max(now, causes.map(cause => cause.time).max() else now)
+  used = causes.filter(cause => cause.time == time).map(cause => Int(cause.counter))
+  counter = (used.max() else -1) + 1
+  if counter > top { :overflow } else { :issued(Stamp { time, counter: u32(counter), node }) }
+}
+
+fn actual(edit clock: HybridClock<Int>, peer: Stamp<Int>?, now: Moment) -> Outcome {
+  stamp = (if peer is some(received) {
+    clock.receive(received, now)
+  } else {
+    clock.tick(now)
+  }) catch e {
+    return match e {
+      TooFarAhead(_) => :too_far_ahead
+      CounterOverflow(_) => :overflow
+    }
+  }
+
+  :issued(stamp)
+}
+
+test "three clocks match a model as times jump, messages repeat and nodes restart" (
+  steps: List<Step>,
+) {
+  var clocks = List.filled_by(3, node => HybridClock<Int>.new(node, max_ahead))
+  var histories = List.filled(3, List<Stamp<Int>>()), sent = List<Stamp<Int>>()
+  for step in steps {
+    edit clock = clocks[step.node]
+    edit history = histories[step.node]
+    peer: Stamp<Int>? = match step.action {
+      :tick => none
+      :hear(pick) => if sent.is_empty() { none } else { sent[Int(pick) % sent.size] }
+      :hear_stranger(time, counter) => Stamp<Int> { time: at(time), counter, node: 9 }
+      :restart => {
+        if clock.last is some(saved) {
+          clock = HybridClock<Int>.resume(step.node, max_ahead, saved)
+        }
+
+        continue
+      }
+    }
+
+    outcome = actual(edit clock, peer, at(step.now))
+    expect outcome == expected(step.node, history, peer, at(step.now))
+    if outcome is :issued(stamp) {
+      expect not sent.has(stamp)
+      if peer is some(received) { history.push(received) }
+      history.push(stamp)
+      sent.push(stamp)
+    }
+  }
+}
+
+shared port Stamps = HybridClock<Int> { tick }
+
+test "tasks that share a clock get different stamps, though they bring stale times"
+    with Stamps = HybridClock<Int>.new(0, max_ahead) {
+  simulate(() => {
+    stamps = tasks.map([3ms, 0ms, 1ms, 1ms], delay => {
+      now = Clock.now()
+      _ = tasks.sleep(delay)  // Nothing cancels it.
+      Stamps.tick(now)
+    })
+
+    expect Set.of(stamps).size == 4
+  })
+}
