@@ -92,3 +92,11 @@ test "tasks that share a clock get different stamps, though they bring stale tim
     expect Set.of(stamps).size == 4
   })
 }
+
+const nearly_full = Stamp<Int> { time: Moment.epoch(), counter: top - 2, node: 0 }
+
+test "tasks that compete for the last two counter values get one each, and the rest are refused"
+    with Stamps = HybridClock<Int>.resume(0, max_ahead, nearly_full) {
+  counters = tasks.map_index(4, _ => some(Stamps.tick(at(0)).counter catch _ { return none }))
+  expect counters.filter_map(counter => counter).sorted() == [top - 1, top]
+}
