@@ -1,5 +1,6 @@
 // Laws about a clock's whole life. This file is only here for its proofs, and users can't import
 // it.
+import cost
 import ./hlc { HybridClock, Limit, Stamp }
 
 // The proofs are for integer identifiers. `restart` resumes from the last stamp.
@@ -69,8 +70,30 @@ pub fn stamps_stay_near(max_ahead: Limit, node: Int, before: [Event], event: Eve
 
 // A generic function is proved for the types that it's given, so this adds text identifiers.
 pub fn with_text_identifiers(node: Str, max_ahead: Limit, peer: Stamp<Text>, now: Moment) {
+  claim never panics
+
   var clock = HybridClock<Text>.new(node, max_ahead)
   saved = clock.receive(peer, now)
   clock = HybridClock<Text>.resume(node, max_ahead, saved)
   _ = clock.tick(now)
+}
+
+// With an identifier of a fixed size, no call loops, allocates or crashes.
+pub fn steps_take_constant_time(
+  node: Int,
+  max_ahead: Limit,
+  saved: Stamp<Int>?,
+  event: Event,
+) -> Stamp<Int>? {
+  claim cost.steps() <= 0  // Only loops and long copies count as steps.
+  claim never allocates
+  claim never panics
+
+  var clock = if saved is some(stamp) {
+    HybridClock<Int>.resume(node, max_ahead, stamp)
+  } else {
+    HybridClock<Int>.new(node, max_ahead)
+  }
+
+  apply(edit clock, event)
 }
