@@ -37,10 +37,6 @@ pub fn stamps_increase(edit clock: HybridClock<Int>, events: [Event]) -> List<St
       clock.last is some(last) and stamp <= last and stamp.node == clock.node
     }
 
-    invariant every i, later in stamps {
-      every earlier in stamps[..i] { earlier < later }
-    }
-
     if apply(edit clock, event) is some(stamp) { stamps.push(stamp) }
   }
 
@@ -58,6 +54,8 @@ pub fn stamps_stay_near(max_ahead: Limit, node: Int, before: [Event], event: Eve
   var clock = HybridClock<Int>.new(node, max_ahead)
   for done, earlier in before {
     invariant clock.max_ahead == max_ahead
+
+    // No earlier event can have put the clock beyond the limit of a time that's at least its own.
     invariant if clock.last is some(last) and before[..done].all(each => each.now <= event.now) {
       last.time - event.now <= max_ahead
     }
