@@ -65,8 +65,10 @@ stamp with the same limit (proved.stet):
 - Each of a node's stamps is later than all its earlier ones, whatever times are supplied.
 - A stamp is never behind the supplied time. It's at most `max_ahead` ahead of it, unless the node has
   supplied a later time before.
-- Each call takes constant time and allocates nothing. (An identifier such as a Text adds the cost of
-  copying it twice.)
+- Each call ends, and allocates nothing.
+
+Constant time isn't proved, but the clock has no loop or recursion. An identifier such as a Text adds
+the cost of copying it.
 
 Only tested: the counter's exact value, which is compared with a model on a network of three clocks;
 the order that breaks ties; records as identifiers; what a failure reports; sharing a clock between

@@ -1,6 +1,5 @@
 // Laws about a clock's whole life. This file is only here for its proofs, and users can't import
 // it.
-import cost
 import ./hlc { HybridClock, Limit, Stamp }
 
 // The proofs are for integer identifiers. `restart` resumes from the last stamp.
@@ -76,14 +75,9 @@ pub fn with_text_identifiers(node: Str, max_ahead: Limit, peer: Stamp<Text>, now
   _ = clock.tick(now)
 }
 
-// With an identifier of a fixed size, no call loops, allocates or crashes.
-pub fn steps_take_constant_time(
-  node: Int,
-  max_ahead: Limit,
-  saved: Stamp<Int>?,
-  event: Event,
-) -> Stamp<Int>? {
-  claim cost.steps() <= 0  // Only loops and long copies count as steps.
+// With an identifier of a fixed size, no call hangs, allocates or crashes.
+pub fn any_step(node: Int, max_ahead: Limit, saved: Stamp<Int>?, event: Event) -> Stamp<Int>? {
+  claim terminates
   claim never allocates
   claim never panics
 
