@@ -74,14 +74,19 @@ pub fn HybridClock.resume(
 
 // Returns a stamp for a local event, such as a write or the sending of a message.
 pub fn HybridClock.tick(edit self, now: Moment) -> Stamp<Node> fails CounterOverflow {
+  spec time = time_reached(old @last, now)
+
   claim fails == is_exhausted(old @last, now)
+  claim if fails CounterOverflow(refusal) { refusal.time == time }
   claim if fails { identical(self, old self) }
   claim if succeeds {
     identical(@last, some(result)) and identical(result.node, @node)
   }
 
   claim if succeeds and old @last is some(last) { result > last }
-  claim if succeeds { result.time == time_reached(old @last, now) }
+  claim if succeeds {
+    result.time == time and result.counter == first_free(old @last, time)
+  }
 
   @issue(if @last is some(last) { last.reading().next(now) } else { Reading.first(now) })
 }
@@ -95,6 +100,11 @@ pub fn HybridClock.receive(edit self, peer: Stamp<Node>, now: Moment) -> Stamp<N
 
   claim (fails TooFarAhead) == is_distant
   claim fails == (is_distant or is_exhausted(old @last, time) or is_exhausted(some(peer), time))
+  claim if fails TooFarAhead(refusal) {
+    refusal.ahead == peer.time - now and refusal.max_ahead == @max_ahead
+  }
+
+  claim if fails CounterOverflow(refusal) { refusal.time == time }
   claim if fails { identical(self, old self) }
   claim if succeeds {
     identical(@last, some(result)) and identical(result.node, @node)
@@ -102,6 +112,9 @@ pub fn HybridClock.receive(edit self, peer: Stamp<Node>, now: Moment) -> Stamp<N
 
   claim if succeeds and old @last is some(last) { result > last }
   claim if succeeds { result > peer and result.time == time }
+  claim if succeeds {
+    result.counter == max(first_free(old @last, time), first_free(some(peer), time))
+  }
 
   // This is measured from `now` and not from the last stamp, or else a series of stamps could drag
   // the clock any distance ahead.
@@ -141,6 +154,11 @@ fn Reading.next(self, now: Moment) -> Reading {
 // The later of `now` and the stamp's time.
 spec fn time_reached<Node: Ordered + Copy + Owned>(stamp: Stamp<Node>?, now: Moment) -> Moment {
   if stamp is some(known) { max(known.time, now) } else { now }
+}
+
+// The lowest counter that the stamp leaves free at `time`, which is no earlier than its own.
+spec fn first_free<Node: Ordered + Copy + Owned>(stamp: Stamp<Node>?, time: Moment) -> Int {
+  if stamp is some(known) and known.time == time { known.counter + 1 } else { 0 }
 }
 
 // Whether the stamp has the highest counter, at a time that `now` hasn't passed.

@@ -63,6 +63,15 @@ test "a full counter refuses events until the time moves on" {
   expect clock.tick(at(10) + 1us) == Stamp<Text> { time: at(10) + 1us, counter: 0, node: "me" }
 }
 
+// Generated counters seldom land where a narrower integer would run out.
+test "the counter goes up by one at every power of two" {
+  counter = u32(1 << each(0..32))
+  var local = clock_at(10, counter - 1), receiver = new_clock()
+  expect local.tick(at(10)) == stamp(10, counter, "me")
+  expect local.tick(at(10)) == stamp(10, counter + 1, "me")
+  expect receiver.receive(stamp(10, counter - 1, "peer"), at(10)) == stamp(10, counter, "me")
+}
+
 expect "{CounterOverflow { time: at(10) }}"
   == "the clock's counter has run out until the time is past 1970-01-01T00:00:00.010Z"
 

@@ -65,6 +65,18 @@ pub fn stamps_stay_near(max_ahead: Limit, node: Int, before: [Event], event: Eve
   apply(edit clock, event)
 }
 
+// No event is refused too soon: a new clock can stamp 2^32 local events, whatever times it's given.
+pub fn local_events_fit(node: Int, max_ahead: Limit, times: [Moment]) {
+  claim if times.size <= 1 << 32 { succeeds }
+
+  var clock = HybridClock<Int>.new(node, max_ahead)
+  for done, now in times {
+    invariant if clock.last is some(last) { last.counter < done }
+
+    _ = clock.tick(now)
+  }
+}
+
 // A generic function is proved for the types that it's given, so this adds text identifiers.
 pub fn with_text_identifiers(node: Str, max_ahead: Limit, peer: Stamp<Text>, now: Moment) {
   claim never panics

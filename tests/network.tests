@@ -10,7 +10,14 @@ type Node = Int where 0 <= it <= 2
 type Micros = Int where -4 <= it <= 4
 type Counter = u32 where it <= 2 or it >= top - 2
 
-type Action = tick | hear(u8) | hear_stranger(Micros, Counter) | restart
+// A stranger's counter is near one end of the range, and a busy stranger's may be anywhere.
+type Action =
+  | tick
+  | hear(u8)
+  | hear_stranger(Micros, Counter)
+  | hear_busy_stranger(Micros, u32)
+  | restart
+
 data Step { node: Node, now: Micros, action: Action }
 
 type Outcome = issued(Stamp<Int>) | too_far_ahead | overflow
@@ -58,6 +65,7 @@ test "three clocks match a model as times jump, messages repeat and nodes restar
       :tick => none
       :hear(pick) => if sent.is_empty() { none } else { sent[Int(pick) % sent.size] }
       :hear_stranger(time, counter) => Stamp<Int> { time: at(time), counter, node: 9 }
+      :hear_busy_stranger(time, counter) => Stamp<Int> { time: at(time), counter, node: 9 }
       :restart => {
         if clock.last is some(saved) {
           clock = HybridClock<Int>.resume(step.node, max_ahead, saved)
