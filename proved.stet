@@ -1,8 +1,31 @@
-// Laws about a clock's whole life. This file is only here for its proofs, and users can't import
-// it.
+// Laws about the order of stamps, and about a clock's whole life. This file is only here for its
+// proofs, and users can't import it.
 import ./hlc { HybridClock, Limit, Stamp }
 
-// The proofs are for integer identifiers. `restart` resumes from the last stamp.
+// Stamps sort by time, then counter, then node, and tie only if all three are the same.
+pub fn stamps_sort_by_parts<Node: Ordered + Copy + Owned>(a: Stamp<Node>, b: Stamp<Node>) {
+  claim if a.time != b.time {
+    (a < b) == (a.time < b.time)
+  } else if a.counter != b.counter {
+    (a < b) == (a.counter < b.counter)
+  } else {
+    (a < b) == (a.node < b.node)
+  }
+
+  claim (a == b) == (a.time == b.time and a.counter == b.counter and a.node == b.node)
+}
+
+// There's only one way to sort some stamps, so nodes that have the same ones agree on their order.
+pub fn stamps_have_one_order<Node: Ordered + Copy + Owned>(
+  a: Stamp<Node>,
+  b: Stamp<Node>,
+  c: Stamp<Node>,
+) {
+  claim if a == b { not (a < b) } else { (a < b) != (b < a) }
+  claim if a < b and b < c { a < c }
+}
+
+// The laws about a clock's life are for integer identifiers. `restart` resumes from the last stamp.
 pub type Action = tick | receive(Stamp<Int>) | restart
 pub data Event { now: Moment, action: Action }
 
@@ -40,6 +63,20 @@ pub fn stamps_increase(edit clock: HybridClock<Int>, events: [Event]) -> List<St
   }
 
   stamps
+}
+
+// Nodes with different identifiers never issue the same stamp, whatever happens to each of them.
+pub fn nodes_never_collide(
+  edit one: HybridClock<Int>,
+  one_events: [Event],
+  edit other: HybridClock<Int>,
+  other_events: [Event],
+) -> (List<Stamp<Int>>, List<Stamp<Int>>) {
+  claim if old one.node != old other.node {
+    every stamp in result.0 { not result.1.has(stamp) }
+  }
+
+  (stamps_increase(edit one, one_events), stamps_increase(edit other, other_events))
 }
 
 // Whatever came before, no peer can put a stamp behind its supplied time, or more than the limit
@@ -84,7 +121,9 @@ pub fn with_text_identifiers(node: Str, max_ahead: Limit, peer: Stamp<Text>, now
   var clock = HybridClock<Text>.new(node, max_ahead)
   saved = clock.receive(peer, now)
   clock = HybridClock<Text>.resume(node, max_ahead, saved)
-  _ = clock.tick(now)
+  latest = clock.tick(now)
+  stamps_sort_by_parts(saved, peer)
+  stamps_have_one_order(saved, peer, latest)
 }
 
 // With an identifier of a fixed size, no call hangs, allocates or crashes.
