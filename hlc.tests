@@ -162,6 +162,13 @@ test "a clock that resumes from a peer's stamp keeps its own identifier" {
   expect clock.tick(at(50)) == stamp(50, 6, "me")
 }
 
+test "a clock that resumes from a peer's stamp at the limit goes no further ahead" {
+  var clock = HybridClock<Text>.resume("me", max_ahead: 100ms, saved: stamp(100, 5, each("a", "z")))
+  expect clock.tick(at(0)) == stamp(100, 6, "me")
+  expect clock.receive(stamp(101, 0, "peer"), at(0)) fails TooFarAhead { .. }
+  expect clock.receive(stamp(100, 9, "peer"), at(0)) == stamp(100, 10, "me")
+}
+
 test "a lowered limit applies to peers at once, and doesn't undo the saved stamp" {
   var clock = HybridClock<Text>.resume("me", max_ahead: 10ms, saved: stamp(90, 0, "me"))
   expect clock.tick(at(0)) == stamp(90, 1, "me")

@@ -26,7 +26,8 @@ pub fn stamps_have_one_order<Node: Ordered + Copy + Owned>(
 }
 
 // The laws about a clock's life are for integer identifiers. `restart` resumes from the last stamp.
-pub type Action = tick | receive(Stamp<Int>) | restart
+// `restore` also finds another saved stamp, which may be any node's, and resumes from the greater.
+pub type Action = tick | receive(Stamp<Int>) | restart | restore(Stamp<Int>)
 pub data Event { now: Moment, action: Action }
 
 // Returns the stamp that the event was given, or none if it was refused or needed none.
@@ -39,6 +40,11 @@ fn apply(edit clock: HybridClock<Int>, event: Event) -> Stamp<Int>? {
         clock = HybridClock<Int>.resume(clock.node, clock.max_ahead, saved)
       }
 
+      none
+    }
+    :restore(found) => {
+      saved = if clock.last is some(last) { max(last, found) } else { found }
+      clock = HybridClock<Int>.resume(clock.node, clock.max_ahead, saved)
       none
     }
   }
@@ -79,11 +85,17 @@ pub fn nodes_never_collide(
   (stamps_increase(edit one, one_events), stamps_increase(edit other, other_events))
 }
 
-// Whatever came before, no peer can put a stamp behind its supplied time, or more than the limit
-// ahead of it, unless the node has itself supplied a later time.
+// Whether the node has itself gone further ahead than `now` allows, by supplying a later time or by
+// resuming from a stamp that's beyond the limit. What a peer sends is never an excuse.
+spec fn is_excuse(earlier: Event, now: Moment, max_ahead: Limit) -> Bool {
+  earlier.now > now or (earlier.action is :restore(found) and found.time - now > max_ahead)
+}
+
+// Whatever came before, a stamp is never behind its supplied time, and it's only more than the
+// limit ahead of it with an excuse. A `restore` that comes first starts the clock from any stamp.
 pub fn stamps_stay_near(max_ahead: Limit, node: Int, before: [Event], event: Event) -> Stamp<Int>? {
   claim if result is some(stamp) { stamp.time >= event.now }
-  claim if result is some(stamp) and before.all(earlier => earlier.now <= event.now) {
+  claim if result is some(stamp) and not before.any(each => is_excuse(each, event.now, max_ahead)) {
     stamp.time - event.now <= max_ahead
   }
 
@@ -91,8 +103,9 @@ pub fn stamps_stay_near(max_ahead: Limit, node: Int, before: [Event], event: Eve
   for done, earlier in before {
     invariant clock.max_ahead == max_ahead
 
-    // No earlier event can have put the clock beyond the limit of a time that's at least its own.
-    invariant if clock.last is some(last) and before[..done].all(each => each.now <= event.now) {
+    // Only an excuse can have put the clock beyond the limit of the final event's time.
+    invariant if clock.last is some(last)
+        and not before[..done].any(each => is_excuse(each, event.now, max_ahead)) {
       last.time - event.now <= max_ahead
     }
 

@@ -17,6 +17,7 @@ type Action =
   | hear_stranger(Micros, Counter)
   | hear_busy_stranger(Micros, u32)
   | restart
+  | restore
 
 data Step { node: Node, now: Micros, action: Action }
 
@@ -24,7 +25,8 @@ type Outcome = issued(Stamp<Int>) | too_far_ahead | overflow
 
 fn at(micros: Int) -> Moment { Moment.epoch() + micros * 1us }
 
-// The model keeps every stamp that its node has issued or accepted, and searches them all.
+// The model keeps every stamp that its node has issued, accepted or resumed from, and searches them
+// all.
 fn expected(node: Int, history: [Stamp<Int>], peer: Stamp<Int>?, now: Moment) -> Outcome {
   var causes = copy history
   if peer is some(received) {
@@ -71,6 +73,12 @@ test "three clocks match a model as times jump, messages repeat and nodes restar
           clock = HybridClock<Int>.resume(step.node, max_ahead, saved)
         }
 
+        continue
+      }
+      :restore => {  // As from a log that all three nodes write to.
+        saved = sent.max() else continue
+        clock = HybridClock<Int>.resume(step.node, max_ahead, saved)
+        history.push(saved)
         continue
       }
     }
