@@ -57,10 +57,17 @@ pub fn stamps_increase(edit clock: HybridClock<Int>, events: [Event]) -> List<St
   }
 
   claim every stamp in result { stamp.node == old clock.node }
+  claim if old clock.last is some(start) {
+    every stamp in result { start < stamp }
+  }
 
   var stamps = List<Stamp<Int>>()
   for event in events {
     invariant clock.node == old clock.node
+    invariant if old clock.last is some(start) {
+      clock.last is some(last) and start <= last and every stamp in stamps { start < stamp }
+    }
+
     invariant every stamp in stamps {
       clock.last is some(last) and stamp <= last and stamp.node == clock.node
     }
@@ -69,6 +76,21 @@ pub fn stamps_increase(edit clock: HybridClock<Int>, events: [Event]) -> List<St
   }
 
   stamps
+}
+
+// Once a node has accepted a stamp, nothing that it issues afterwards sorts before that stamp.
+pub fn effects_follow_causes(
+  edit clock: HybridClock<Int>,
+  cause: Stamp<Int>,
+  now: Moment,
+  events: [Event],
+) -> List<Stamp<Int>> {
+  claim if succeeds {
+    every effect in result { cause < effect }
+  }
+
+  _ = clock.receive(cause, now)
+  stamps_increase(edit clock, events)
 }
 
 // Nodes with different identifiers never issue the same stamp, whatever happens to each of them.
@@ -125,6 +147,16 @@ pub fn local_events_fit(node: Int, max_ahead: Limit, times: [Moment]) {
 
     _ = clock.tick(now)
   }
+}
+
+// Whatever a peer sends, it can't hold up local events for longer than the limit.
+pub fn peers_never_jam(edit clock: HybridClock<Int>, peer: Stamp<Int>, now: Moment, later: Moment) {
+  spec was_ahead = old clock.last is some(last) and last.time >= later
+
+  claim if later - now > old clock.max_ahead and not was_ahead { succeeds }
+
+  _ = clock.receive(peer, now) catch _ {}
+  _ = clock.tick(later)
 }
 
 // A generic function is proved for the types that it's given, so this adds text identifiers.
