@@ -22,6 +22,24 @@ test "a record of the user's can break ties" {
   expect [second, first].sorted() == [first, second]
 }
 
+test "clocks with records as identifiers tie by them, exchange stamps and resume" {
+  lima = Device { site: "lima", number: 7 }
+  oslo = Device { site: "oslo", number: 2 }
+  var in_lima = HybridClock<Device>.new(lima, max_ahead: 100ms)
+  var in_oslo = HybridClock<Device>.new(oslo, max_ahead: 100ms)
+
+  sent = in_oslo.tick(at(200))
+  expect sent == Stamp { time: at(200), counter: 0, node: oslo }
+  expect in_lima.receive(sent, at(99)) fails TooFarAhead { .. }
+  expect in_lima.tick(at(200)) < sent
+
+  reply = in_lima.receive(sent, at(200))
+  expect reply == Stamp { time: at(200), counter: 1, node: lima }
+
+  in_oslo = HybridClock<Device>.resume(oslo, max_ahead: 100ms, saved: reply)
+  expect in_oslo.tick(at(0)) == Stamp { time: at(200), counter: 2, node: oslo }
+}
+
 expect "{stamp(1500, 2, "oslo")}" == "1970-01-01T00:00:01.500Z#2@oslo"
 
 const top: u32 = 0xffff_ffff

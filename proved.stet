@@ -25,33 +25,47 @@ pub fn stamps_have_one_order<Node: Ordered + Copy + Owned>(
   claim if a < b and b < c { a < c }
 }
 
-// The laws about a clock's life are for integer identifiers. `restart` resumes from the last stamp.
-// `restore` also finds another saved stamp, which may be any node's, and resumes from the greater.
-pub type Action = tick | receive(Stamp<Int>) | restart | restore(Stamp<Int>)
-pub data Event { now: Moment, action: Action }
+// `restart` resumes from the last stamp. `restore` also finds another saved stamp, which may be any
+// node's, and resumes from the greater.
+pub type Action<Node: Ordered + Copy + Owned> =
+  | tick
+  | receive(Stamp<Node>)
+  | restart
+  | restore(Stamp<Node>)
+
+pub data Event<Node: Ordered + Copy + Owned> { now: Moment, action: Action<Node> }
 
 // Returns the stamp that the event was given, or none if it was refused or needed none.
-fn apply(edit clock: HybridClock<Int>, event: Event) -> Stamp<Int>? {
+fn apply<Node: Ordered + Copy + Owned>(
+  edit clock: HybridClock<Node>,
+  event: Event<Node>,
+) -> Stamp<Node>? {
+  claim never panics
+  claim terminates
+
   match event.action {
     :tick => some(clock.tick(event.now) catch _ { return none })
     :receive(peer) => some(clock.receive(peer, event.now) catch _ { return none })
     :restart => {
       if clock.last is some(saved) {
-        clock = HybridClock<Int>.resume(clock.node, clock.max_ahead, saved)
+        clock = HybridClock<Node>.resume(clock.node, clock.max_ahead, saved)
       }
 
       none
     }
     :restore(found) => {
       saved = if clock.last is some(last) { max(last, found) } else { found }
-      clock = HybridClock<Int>.resume(clock.node, clock.max_ahead, saved)
+      clock = HybridClock<Node>.resume(clock.node, clock.max_ahead, saved)
       none
     }
   }
 }
 
 // Whatever the times and the peers do, each of a node's stamps is later than all those before it.
-pub fn stamps_increase(edit clock: HybridClock<Int>, events: [Event]) -> List<Stamp<Int>> {
+pub fn stamps_increase<Node: Ordered + Copy + Owned>(
+  edit clock: HybridClock<Node>,
+  events: [Event<Node>],
+) -> List<Stamp<Node>> {
   claim every i, later in result {
     every earlier in result[..i] { earlier < later }
   }
@@ -61,7 +75,7 @@ pub fn stamps_increase(edit clock: HybridClock<Int>, events: [Event]) -> List<St
     every stamp in result { start < stamp }
   }
 
-  var stamps = List<Stamp<Int>>()
+  var stamps = List<Stamp<Node>>()
   for event in events {
     invariant clock.node == old clock.node
     invariant if old clock.last is some(start) {
@@ -79,12 +93,12 @@ pub fn stamps_increase(edit clock: HybridClock<Int>, events: [Event]) -> List<St
 }
 
 // Once a node has accepted a stamp, nothing that it issues afterwards sorts before that stamp.
-pub fn effects_follow_causes(
-  edit clock: HybridClock<Int>,
-  cause: Stamp<Int>,
+pub fn effects_follow_causes<Node: Ordered + Copy + Owned>(
+  edit clock: HybridClock<Node>,
+  cause: Stamp<Node>,
   now: Moment,
-  events: [Event],
-) -> List<Stamp<Int>> {
+  events: [Event<Node>],
+) -> List<Stamp<Node>> {
   claim if succeeds {
     every effect in result { cause < effect }
   }
@@ -94,12 +108,12 @@ pub fn effects_follow_causes(
 }
 
 // Nodes with different identifiers never issue the same stamp, whatever happens to each of them.
-pub fn nodes_never_collide(
-  edit one: HybridClock<Int>,
-  one_events: [Event],
-  edit other: HybridClock<Int>,
-  other_events: [Event],
-) -> (List<Stamp<Int>>, List<Stamp<Int>>) {
+pub fn nodes_never_collide<Node: Ordered + Copy + Owned>(
+  edit one: HybridClock<Node>,
+  one_events: [Event<Node>],
+  edit other: HybridClock<Node>,
+  other_events: [Event<Node>],
+) -> (List<Stamp<Node>>, List<Stamp<Node>>) {
   claim if old one.node != old other.node {
     every stamp in result.0 { not result.1.has(stamp) }
   }
@@ -109,19 +123,28 @@ pub fn nodes_never_collide(
 
 // Whether the node has itself gone further ahead than `now` allows, by supplying a later time or by
 // resuming from a stamp that's beyond the limit. What a peer sends is never an excuse.
-spec fn is_excuse(earlier: Event, now: Moment, max_ahead: Limit) -> Bool {
+spec fn is_excuse<Node: Ordered + Copy + Owned>(
+  earlier: Event<Node>,
+  now: Moment,
+  max_ahead: Limit,
+) -> Bool {
   earlier.now > now or (earlier.action is :restore(found) and found.time - now > max_ahead)
 }
 
 // Whatever came before, a stamp is never behind its supplied time, and it's only more than the
 // limit ahead of it with an excuse. A `restore` that comes first starts the clock from any stamp.
-pub fn stamps_stay_near(max_ahead: Limit, node: Int, before: [Event], event: Event) -> Stamp<Int>? {
+pub fn stamps_stay_near<Node: Ordered + Copy + Owned>(
+  max_ahead: Limit,
+  node: Node,
+  before: [Event<Node>],
+  event: Event<Node>,
+) -> Stamp<Node>? {
   claim if result is some(stamp) { stamp.time >= event.now }
   claim if result is some(stamp) and not before.any(each => is_excuse(each, event.now, max_ahead)) {
     stamp.time - event.now <= max_ahead
   }
 
-  var clock = HybridClock<Int>.new(node, max_ahead)
+  var clock = HybridClock<Node>.new(node, max_ahead)
   for done, earlier in before {
     invariant clock.max_ahead == max_ahead
 
@@ -138,10 +161,14 @@ pub fn stamps_stay_near(max_ahead: Limit, node: Int, before: [Event], event: Eve
 }
 
 // No event is refused too soon: a new clock can stamp 2^32 local events, whatever times it's given.
-pub fn local_events_fit(node: Int, max_ahead: Limit, times: [Moment]) {
+pub fn local_events_fit<Node: Ordered + Copy + Owned>(
+  node: Node,
+  max_ahead: Limit,
+  times: [Moment],
+) {
   claim if times.size <= 1 << 32 { succeeds }
 
-  var clock = HybridClock<Int>.new(node, max_ahead)
+  var clock = HybridClock<Node>.new(node, max_ahead)
   for done, now in times {
     invariant if clock.last is some(last) { last.counter < done }
 
@@ -150,7 +177,12 @@ pub fn local_events_fit(node: Int, max_ahead: Limit, times: [Moment]) {
 }
 
 // Whatever a peer sends, it can't hold up local events for longer than the limit.
-pub fn peers_never_jam(edit clock: HybridClock<Int>, peer: Stamp<Int>, now: Moment, later: Moment) {
+pub fn peers_never_jam<Node: Ordered + Copy + Owned>(
+  edit clock: HybridClock<Node>,
+  peer: Stamp<Node>,
+  now: Moment,
+  later: Moment,
+) {
   spec was_ahead = old clock.last is some(last) and last.time >= later
 
   claim if later - now > old clock.max_ahead and not was_ahead { succeeds }
@@ -159,20 +191,48 @@ pub fn peers_never_jam(edit clock: HybridClock<Int>, peer: Stamp<Int>, now: Mome
   _ = clock.tick(later)
 }
 
-// A generic function is proved for the types that it's given, so this adds text identifiers.
-pub fn with_text_identifiers(node: Str, max_ahead: Limit, peer: Stamp<Text>, now: Moment) {
+// A generic function is proved for the types that it's given, so each law has to be called here.
+fn use_every_law<Node: Ordered + Copy + Owned>(
+  stamp: Stamp<Node>,
+  max_ahead: Limit,
+  event: Event<Node>,
+) {
+  var one = HybridClock<Node>.new(stamp.node, max_ahead)
+  var other = HybridClock<Node>.resume(stamp.node, max_ahead, stamp)
+  stamps_sort_by_parts(stamp, stamp)
+  stamps_have_one_order(stamp, stamp, stamp)
+  _ = stamps_increase(edit one, [event])
+  _ = effects_follow_causes(edit one, stamp, event.now, [event])
+  _ = nodes_never_collide(edit one, [event], edit other, [event])
+  _ = stamps_stay_near(max_ahead, stamp.node, [event], event)
+  local_events_fit(stamp.node, max_ahead, [event.now])
+  peers_never_jam(edit one, stamp, event.now, event.now)
+}
+
+pub fn with_int_identifiers(stamp: Stamp<Int>, max_ahead: Limit, event: Event<Int>) {
   claim never panics
 
-  var clock = HybridClock<Text>.new(node, max_ahead)
-  saved = clock.receive(peer, now)
-  clock = HybridClock<Text>.resume(node, max_ahead, saved)
-  latest = clock.tick(now)
-  stamps_sort_by_parts(saved, peer)
-  stamps_have_one_order(saved, peer, latest)
+  use_every_law(stamp, max_ahead, event)
+}
+
+pub fn with_text_identifiers(stamp: Stamp<Text>, max_ahead: Limit, event: Event<Text>) {
+  claim never panics
+
+  use_every_law(stamp, max_ahead, event)
+}
+
+pub data Device { site: Text, number: u16 }
+
+Device is Ordered
+
+pub fn with_record_identifiers(stamp: Stamp<Device>, max_ahead: Limit, event: Event<Device>) {
+  claim never panics
+
+  use_every_law(stamp, max_ahead, event)
 }
 
 // With an identifier of a fixed size, no call hangs, allocates or crashes.
-pub fn any_step(node: Int, max_ahead: Limit, saved: Stamp<Int>?, event: Event) -> Stamp<Int>? {
+pub fn any_step(node: Int, max_ahead: Limit, saved: Stamp<Int>?, event: Event<Int>) -> Stamp<Int>? {
   claim terminates
   claim never allocates
   claim never panics
