@@ -1,4 +1,5 @@
 import bytes
+import codec
 import json
 
 fn at(ms: Int) -> Moment { Moment.from_ms(ms) }
@@ -14,7 +15,7 @@ test "stamps sort by time, then counter, then node" {
 
 data Device { site: Text, number: u16 }
 
-Device is Ordered
+Device is Ordered, bytes.Bytes, json.Json
 
 test "a record of the user's can break ties" {
   first = Stamp { time: at(1), counter: 0, node: Device { site: "lima", number: 7 } }
@@ -215,6 +216,56 @@ test "a stamp is read back exactly from JSON and from bytes" (sent: Stamp<Text>)
 }
 
 test "no microsecond is lost from a stamp, however far it is from 1970" {
-  time = Moment.checked_from_micros(each(-(1 << 59), -1, 1, 1 << 59)) else panic("a Moment")
+  time = at_micros(each(-(1 << 59), -1, 1, 1 << 59))
   expect reads_back(Stamp { time, counter: top, node: "oslo" })
+}
+
+fn at_micros(micros: Int) -> Moment { Moment.checked_from_micros(micros) else panic("a Moment") }
+
+fn from_hex(hex: Str) -> List<u8> { codec.from_hex(hex) else panic("hex digits") }
+
+// Users have saved stamps in the forms below, and older peers read them, so they must never change.
+// The bytes were worked out from Stet's binary format, and not by this package. Each begins with
+// the names counter, time and node, which are followed by their values.
+test "a saved stamp with a text identifier is still read and written" {
+  saved = from_hex("838f42d8c6ccff" + "02" + "1e40925676656406" + "446f736c6f")
+  text = `{"time":"2027-01-06T12:00:00.123456Z","counter":2,"node":"oslo"}`
+  meant = Stamp<Text> { time: at_micros(1_799_236_800_123_456), counter: 2, node: "oslo" }
+  expect bytes.try_decode<Stamp<Text>>(saved) == meant and bytes.encode(meant) == saved
+  expect json.try_decode<Stamp<Text>>(text) == meant and json.encode(meant) == text
+}
+
+test "a saved stamp from before 1970, with a full counter, is still read and written" {
+  saved = from_hex("838f42d8c6ccff" + "1bffffffff" + "20" + "26")
+  text = `{"time":"1969-12-31T23:59:59.999999Z","counter":4294967295,"node":-7}`
+  meant = Stamp<Int> { time: at_micros(-1), counter: top, node: -7 }
+  expect bytes.try_decode<Stamp<Int>>(saved) == meant and bytes.encode(meant) == saved
+  expect json.try_decode<Stamp<Int>>(text) == meant and json.encode(meant) == text
+}
+
+test "a saved stamp with a record as its identifier is still read and written" {
+  saved = from_hex("838f42d8c6ccff" + "1a000001" + "00" + "82766bdfd9192c01446c696d61")
+  text = `{"time":"1970-01-01T00:00:00.000Z","counter":65536,"node":{"site":"lima","number":300}}`
+  meant = Stamp { time: at(0), counter: 65536, node: Device { site: "lima", number: 300 } }
+  expect bytes.try_decode<Stamp<Device>>(saved) == meant and bytes.encode(meant) == saved
+  expect json.try_decode<Stamp<Device>>(text) == meant and json.encode(meant) == text
+}
+
+// A clock that resumed from a misread stamp could repeat the ones that it has used.
+test "bytes that are cut short aren't read as a stamp" {
+  saved = bytes.encode(stamp(1500, 300, "oslo"))
+  for size in 0..saved.size { expect bytes.try_decode<Stamp<Text>>(saved[..size]) is none }
+}
+
+fn is_read(counter: Str, time: Str) -> Bool {
+  bytes.try_decode<Stamp<Int>>(from_hex("838f42d8c6ccff{counter}{time}00")) is not none
+}
+
+test "bytes are read as a stamp only if the counter and the time are in range" {
+  expect is_read(counter: "00", time: "00") and not is_read(counter: "20", time: "00")  // 0 and -1
+  expect is_read("1bffffffff", "00") and not is_read("1c0000000001", "00")  // 2^32 - 1 and 2^32
+
+  // The last time and the first, and a microsecond beyond each.
+  expect is_read("00", "1f0000000000000008") and not is_read("00", "1f0100000000000008")
+  expect is_read("00", "3fffffffffffffff07") and not is_read("00", "3f0000000000000008")
 }

@@ -1,5 +1,7 @@
 // Laws about the order of stamps, and about a clock's whole life. This file is only here for its
 // proofs, and users can't import it.
+import bytes
+import json
 import ./hlc { HybridClock, Limit, Stamp }
 
 // Stamps sort by time, then counter, then node, and tie only if all three are the same.
@@ -23,6 +25,14 @@ pub fn stamps_have_one_order<Node: Ordered + Copy + Owned>(
 ) {
   claim if a == b { not (a < b) } else { (a < b) != (b < a) }
   claim if a < b and b < c { a < c }
+}
+
+// A stamp that's saved or sent is read back as it was.
+pub proof fn stamps_read_back(numbered: Stamp<Int>, named: Stamp<Text>) {
+  claim bytes.try_decode<Stamp<Int>>(bytes.encode(numbered)) == numbered
+  claim bytes.try_decode<Stamp<Text>>(bytes.encode(named)) == named
+  claim json.try_decode<Stamp<Int>>(json.encode(numbered)) == numbered
+  claim json.try_decode<Stamp<Text>>(json.encode(named)) == named
 }
 
 // `restart` resumes from the last stamp. `restore` also finds another saved stamp, which may be any
