@@ -1,6 +1,8 @@
 import bytes
 import codec
 import json
+import sim
+import tasks
 
 fn at(ms: Int) -> Moment { Moment.from_ms(ms) }
 
@@ -125,6 +127,20 @@ test "a limit of zero accepts only stamps that aren't ahead" {
   expect clock.receive(stamp(10, 0, "peer"), at(10)) == stamp(10, 1, "me")
   expect clock.receive(stamp(11, 0, "peer"), at(10)) fails TooFarAhead { .. }
   expect Limit.of(-1us) is none
+}
+
+fn can_start_with(max_ahead: Duration) -> Bool {
+  _ = tasks.isolated(() => HybridClock<Int>.new(1, max_ahead).node) catch tasks.StopReport(_) {
+    return false
+  }
+
+  true
+}
+
+test "a negative limit panics, and doesn't start a clock" {
+  expect can_start_with(0s)
+  sim.allow_panics(1)
+  expect not can_start_with(-1us)
 }
 
 test "a series of stamps can't drag the clock beyond the limit" {

@@ -94,7 +94,7 @@ test "three clocks match a model as times jump, messages repeat and nodes restar
   }
 }
 
-shared port Stamps = HybridClock<Int> { tick }
+shared port Stamps = HybridClock<Int> { tick, receive }
 
 test "tasks that share a clock get different stamps, though they bring stale times"
     with Stamps = HybridClock<Int>.new(0, max_ahead) {
@@ -106,6 +106,20 @@ test "tasks that share a clock get different stamps, though they bring stale tim
     })
 
     expect Set.of(stamps).size == 4
+  })
+}
+
+test "tasks that tick and receive on one clock get different stamps, each after its cause"
+    with Stamps = HybridClock<Int>.new(0, max_ahead) {
+  simulate(only: [], () => {
+    peer = Stamp<Int> { time: at(3), counter: 7, node: 9 }
+    stamps = tasks.map_index(4, task => {
+      _ = tasks.sleep(1ms)  // Nothing cancels it.
+      if task < 2 { Stamps.receive(peer, at(task)) } else { Stamps.tick(at(task)) }
+    })
+
+    expect Set.of(stamps).size == 4
+    expect stamps[0] > peer and stamps[1] > peer
   })
 }
 
