@@ -18,3 +18,5 @@
    unchanged.
 6. Nodes with different identifiers never issue the same stamp, and all agree on the order of stamps.
 7. Every step takes constant time, and no time or stamp can crash it.
+8. I can't copy a clock, or change it except by its methods.
+9. A stamp that I've saved as bytes or JSON is read as the same stamp by every later version.

@@ -53,24 +53,51 @@ stamps do.
   your time passes that stamp's, which is at most `max_ahead` ahead.
 
 ## What's proved
-For Int and Text identifiers, of every call of `tick` and `receive` (hlc.stet):
+The proofs are for Int and Text identifiers, and for one record, which has a Text and a number. Other
+types run the same code, but aren't proved here. The proofs assume that memory doesn't run out.
+
+Of every call of `tick` and `receive` (hlc.stet):
 - A new stamp has the clock's node, and is later than the last stamp and the one received.
-- Its time is the latest of their times and the supplied time.
-- A call is refused exactly when the peer is beyond the limit or the counter would overflow, and the
-  clock is then unchanged.
-- No call panics.
+- Its time is the latest of their times and the supplied time. Its counter is one more than the
+  highest that they have at that time, or 0 if neither has that time.
+- A call is refused exactly when the peer is beyond the limit or the counter would overflow. The
+  failure has the right times, and the clock is unchanged.
 
-For Int identifiers, over any series of events, refusals and restarts that resume from the last
-stamp with the same limit (proved.stet):
-- Each of a node's stamps is later than all its earlier ones, whatever times are supplied.
+Of any series of events, refusals and restarts (proved.stet):
+- Each of a node's stamps is later than all that it has issued or accepted before, whatever times are
+  supplied.
+- Nodes with different identifiers never issue the same stamp.
 - A stamp is never behind the supplied time. It's at most `max_ahead` ahead of it, unless the node has
-  supplied a later time before.
-- Each call ends, and allocates nothing.
+  supplied a later time before, or has resumed from a stamp that's still further ahead than that.
+- Each call ends, and none panics. With Int identifiers, none allocates.
 
-Constant time isn't proved, but the clock has no loop or recursion. An identifier such as a Text adds
-the cost of copying it.
+A restart there keeps the identifier and the limit, and resumes from the last stamp or a greater one,
+which may be another node's. Saving that stamp, and giving each node its own identifier and one clock,
+are up to you.
 
-Only tested: the counter's exact value, which is compared with a model on a network of three clocks;
-the order that breaks ties; records as identifiers; what a failure reports; sharing a clock between
-tasks; and printing, JSON and bytes. A negative limit is caught at run time, by a panic, so make one
-that comes from outside with `Limit.of(duration)`, which returns none.
+Also in proved.stet:
+- Stamps sort by time, then counter, then node. Different stamps never tie, and there's only one order,
+  so nodes agree on it.
+- A new clock can stamp 2^32 local events without a refusal, whatever times are supplied.
+- A stamp that you receive can't make a `tick` fail once your time has moved on by more than
+  `max_ahead`. A peer can send another, though.
+- A stamp with an Int or Text identifier is read back exactly from the JSON or bytes that this version
+  wrote.
+
+## What's only tested
+- **Constant time.** test/constant_time.py follows every path through the machine code of `new`,
+  `resume`, `tick` and `receive`, and fails at a loop or a recursion. It covers all inputs, but only Int
+  identifiers on Linux for x86-64, and it's skipped elsewhere or without objdump. An identifier such as
+  a Text adds the cost of copying it.
+- **That a clock can't be copied,** or have its fields set. The compiler enforces that, and
+  test/misuse.sh checks that it refuses programs that try.
+- **That saved stamps stay readable.** hlc.tests holds the exact bytes and JSON of three stamps, one for
+  each kind of identifier. It also tries some that are cut short or out of range.
+- **Sharing a clock between tasks,** and how stamps and failures are printed.
+
+Three clocks that exchange stamps and restart are also compared with a model (tests/network.tests).
+
+A negative limit is checked at run time, by a panic, so make one that comes from outside with
+`Limit.of(duration)`, which returns none.
+
+To run all of this, use `stet prove --thorough` and `stet test --thorough --scripts`.
