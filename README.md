@@ -79,8 +79,8 @@ Also in proved.stet:
 - Stamps sort by time, then counter, then node. Different stamps never tie, and there's only one order,
   so nodes agree on it.
 - A new clock can stamp 2^32 local events without a refusal, whatever times are supplied.
-- A stamp that you receive can't make a `tick` fail once your time has moved on by more than
-  `max_ahead`. A peer can send another, though.
+- Whatever stamp you've just received, `tick` succeeds once your time has moved on by more than
+  `max_ahead`, unless the clock had already reached that time. A peer can send another, though.
 - A stamp with an Int or Text identifier is read back exactly from the JSON or bytes that this version
   wrote.
 

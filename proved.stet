@@ -186,7 +186,7 @@ pub fn local_events_fit<Node: Ordered + Copy + Owned>(
   }
 }
 
-// Whatever a peer sends, it can't hold up local events for longer than the limit.
+// No one stamp from a peer can hold up local events for longer than the limit.
 pub fn peers_never_jam<Node: Ordered + Copy + Owned>(
   edit clock: HybridClock<Node>,
   peer: Stamp<Node>,
