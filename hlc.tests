@@ -285,3 +285,51 @@ test "bytes are read as a stamp only if the counter and the time are in range" {
   expect is_read("00", "1f0000000000000008") and not is_read("00", "1f0100000000000008")
   expect is_read("00", "3fffffffffffffff07") and not is_read("00", "3f0000000000000008")
 }
+
+// This is written just as a stamp is, so it can say whatever a faulty peer could.
+data Sent<Node> { time: Moment, counter: u32, node: Node }
+
+Sent<Node: json.Json> is json.Json
+Sent<Node: bytes.Bytes<For>> is bytes.Bytes
+
+const nan = 0.0 / 0.0
+
+test "no peer's identifier makes a node repeat a stamp after it resumes from the greatest" {
+  var clock = HybridClock<F64>.new(0.25, max_ahead: 100ms)
+  var saved = List<Stamp<F64>>()
+  message = json.encode(Sent { time: at(10), counter: 0, node: each(0.5, nan) })
+  if json.try_decode<Stamp<F64>>(message) is some(peer) {
+    saved.push(peer)
+    saved.push(clock.receive(peer, at(10)))
+  }
+
+  saved.push(clock.tick(at(10)))
+  greatest = saved.max() else panic("a stamp was saved")
+  clock = HybridClock<F64>.resume(0.25, max_ahead: 100ms, saved: greatest)
+  expect not saved.has(clock.tick(at(10)))
+}
+
+data Place { latitude: F64, longitude: F64 }
+
+Place is Ordered, bytes.Bytes, json.Json
+
+test "a stamp is read only if its identifier holds no NaN" {
+  longitude = each(10.75, -0.0, F64.infinity(), nan)
+  sent = Sent { time: at(10), counter: 0, node: Place { latitude: 59.9, longitude } }
+  expect (json.try_decode<Stamp<Place>>(json.encode(sent)) is none) == longitude.is_nan()
+  expect (bytes.try_decode<Stamp<Place>>(bytes.encode(sent)) is none) == longitude.is_nan()
+}
+
+fn panics(step: fn() -> F64) -> Bool {
+  _ = tasks.isolated(() => step()) catch tasks.StopReport(_) { return true }
+  false
+}
+
+test "starting a clock or building a stamp panics only if the identifier is a NaN" {
+  node = each(0.5, -0.0, F64.infinity(), nan)
+  saved = Stamp { time: at(10), counter: 0, node: 0.25 }
+  if node.is_nan() { sim.allow_panics(3) }
+  expect panics(() => HybridClock<F64>.new(node, max_ahead: 100ms).node) == node.is_nan()
+  expect panics(() => HybridClock<F64>.resume(node, max_ahead: 100ms, saved).node) == node.is_nan()
+  expect panics(() => Stamp { time: at(10), counter: 0, node }.node) == node.is_nan()
+}
