@@ -17,7 +17,8 @@ pub fn stamps_sort_by_parts<Node: Ordered + Copy + Owned>(a: Stamp<Node>, b: Sta
   claim (a == b) == (a.time == b.time and a.counter == b.counter and a.node == b.node)
 }
 
-// There's only one way to sort some stamps, so nodes that have the same ones agree on their order.
+// There's only one way to sort some stamps, so nodes that have the same ones agree on their order,
+// and on the greatest, which is the one to resume from.
 pub fn stamps_have_one_order<Node: Ordered + Copy + Owned>(
   a: Stamp<Node>,
   b: Stamp<Node>,
@@ -25,6 +26,7 @@ pub fn stamps_have_one_order<Node: Ordered + Copy + Owned>(
 ) {
   claim if a == b { not (a < b) } else { (a < b) != (b < a) }
   claim if a < b and b < c { a < c }
+  claim max(a, b) >= a and max(a, b) >= b
 }
 
 // A stamp that's saved or sent is read back as it was.
@@ -236,6 +238,13 @@ pub data Device { site: Text, number: u16 }
 Device is Ordered
 
 pub fn with_record_identifiers(stamp: Stamp<Device>, max_ahead: Limit, event: Event<Device>) {
+  claim never panics
+
+  use_every_law(stamp, max_ahead, event)
+}
+
+// Floats are the only ordered values that may not compare with each other.
+pub fn with_float_identifiers(stamp: Stamp<F64>, max_ahead: Limit, event: Event<F64>) {
   claim never panics
 
   use_every_law(stamp, max_ahead, event)
