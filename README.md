@@ -38,6 +38,9 @@ ordered type that owns its data and can be copied, such as Int, Text or a record
 Stamps can be printed, and written as JSON or bytes, if their nodes can. None of those forms sorts as
 stamps do.
 
+An identifier can't hold a NaN, which has no place in an order. A stamp with one isn't read from JSON
+or bytes, and it's a panic to build such a stamp or to start a clock with one.
+
 ## Using it safely
 - **Give each node its own identifier, and one clock.** A clock can't be copied. Tasks can share one
   through a port, as in `shared port Stamps = HybridClock<Int> { tick, receive }`.
@@ -53,8 +56,8 @@ stamps do.
   your time passes that stamp's, which is at most `max_ahead` ahead.
 
 ## What's proved
-The proofs are for Int and Text identifiers, and for one record, which has a Text and a number. Other
-types run the same code, but aren't proved here. The proofs assume that memory doesn't run out.
+The proofs are for Int, F64 and Text identifiers, and for one record, which has a Text and a number.
+Other types run the same code, but aren't proved here. The proofs assume that memory doesn't run out.
 
 Of every call of `tick` and `receive` (hlc.stet):
 - A new stamp has the clock's node, and is later than the last stamp and the one received.
@@ -77,7 +80,7 @@ are up to you.
 
 Also in proved.stet:
 - Stamps sort by time, then counter, then node. Different stamps never tie, and there's only one order,
-  so nodes agree on it.
+  so nodes agree on it, and on which stamp is the greatest.
 - A new clock can stamp 2^32 local events without a refusal, whatever times are supplied.
 - Whatever stamp you've just received, `tick` succeeds once your time has moved on by more than
   `max_ahead`, unless the clock had already reached that time. A peer can send another, though.
@@ -92,7 +95,7 @@ Also in proved.stet:
 - **That a clock can't be copied,** or have its fields set. The compiler enforces that, and
   test/misuse.sh checks that it refuses programs that try.
 - **That saved stamps stay readable.** hlc.tests holds the exact bytes and JSON of three stamps, one for
-  each kind of identifier. It also tries some that are cut short or out of range.
+  each of Int, Text and a record. It also tries some that are cut short, out of range or hold a NaN.
 - **Sharing a clock between tasks,** and how stamps and failures are printed.
 
 Three clocks that exchange stamps and restart are also compared with a model (tests/network.tests).

@@ -10,7 +10,10 @@ must not panic
 
 // Stamps are ordered by time, then by counter, and then by node, so the fields have to stay in this
 // order. A cause sorts before its effects, but a stamp that sorts first needn't be a cause.
+//
+// Only a node that holds a NaN isn't equal to itself. Its stamps would have no place in the order.
 pub data Stamp<Node: Ordered + Copy + Owned> { time: Moment, counter: u32, node: Node }
+  where node == node, "can't have a NaN in its node"
 
 Stamp is Ordered
 pub Stamp<Node: Ordered + Copy + Owned + Json> is Json
@@ -47,11 +50,12 @@ pub unique type HybridClock<Node: Ordered + Copy + Owned> {
   pub readonly node: Node,
   pub readonly max_ahead: Limit,
   pub readonly last: Stamp<Node>?,  // The last stamp that it issued, or else resumed from.
-}
+} where node == node
   claim every method { identical(@node, old @node) and @max_ahead == old @max_ahead }
 
 // Starts a clock for a node that has never issued a stamp. Each node needs its own identifier.
 pub fn HybridClock.new(take node: Node, max_ahead: Limit) -> HybridClock<Node> {
+  require node == node
   claim identical(result.node, old node) and result.max_ahead == max_ahead and result.last is none
 
   HybridClock { node, max_ahead, last: none }
@@ -66,6 +70,7 @@ pub fn HybridClock.resume(
   max_ahead: Limit,
   take saved: Stamp<Node>,
 ) -> HybridClock<Node> {
+  require node == node
   claim identical(result.node, old node) and result.max_ahead == max_ahead
   claim identical(result.last, some(old saved))
 

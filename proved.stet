@@ -151,6 +151,7 @@ pub fn stamps_stay_near<Node: Ordered + Copy + Owned>(
   before: [Event<Node>],
   event: Event<Node>,
 ) -> Stamp<Node>? {
+  require node == node
   claim if result is some(stamp) { stamp.time >= event.now }
   claim if result is some(stamp) and not before.any(each => is_excuse(each, event.now, max_ahead)) {
     stamp.time - event.now <= max_ahead
@@ -178,6 +179,7 @@ pub fn local_events_fit<Node: Ordered + Copy + Owned>(
   max_ahead: Limit,
   times: [Moment],
 ) {
+  require node == node
   claim if times.size <= 1 << 32 { succeeds }
 
   var clock = HybridClock<Node>.new(node, max_ahead)
