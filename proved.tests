@@ -1,0 +1,54 @@
+// A law that made no calls would still be proved, so these check that each one really runs a clock.
+import ./hlc { CounterOverflow, TooFarAhead }
+
+const top: u32 = 0xffff_ffff
+
+fn at(ms: Int) -> Moment { Moment.from_ms(ms) }
+
+fn stamp(ms: Int, counter: u32, node: Int) -> Stamp<Int> { Stamp { time: at(ms), counter, node } }
+
+fn event(ms: Int, action: Action<Int>) -> Event<Int> { Event { now: at(ms), action } }
+
+fn new_clock(node: Int) -> HybridClock<Int> { HybridClock<Int>.new(node, max_ahead: 100ms) }
+
+const history: List<Event<Int>> = [
+  event(10, :tick),
+  event(10, :receive(stamp(50, 7, 9))),
+  event(10, :receive(stamp(111, 0, 9))),  // It's too far ahead.
+  event(0, :restart),
+  event(0, :tick),
+  event(0, :restore(stamp(60, 3, 9))),
+  event(0, :tick),
+]
+
+fn stamps_of_history(node: Int) -> List<Stamp<Int>> {
+  [stamp(10, 0, node), stamp(50, 8, node), stamp(50, 9, node), stamp(60, 4, node)]
+}
+
+test "the laws about order are given every stamp of a history" {
+  var one = new_clock(1), other = new_clock(2)
+  expect stamps_increase(edit one, history) == stamps_of_history(1)
+
+  one = new_clock(1)
+  expect nodes_never_collide(edit one, history, edit other, history)
+    == (stamps_of_history(1), stamps_of_history(2))
+}
+
+test "the law about causes receives the cause first" {
+  var clock = new_clock(1)
+  effects = effects_follow_causes(edit clock, stamp(70, 0, 9), at(10), history)
+  expect effects == [stamp(70, 2, 1), stamp(70, 3, 1), stamp(70, 4, 1), stamp(70, 5, 1)]
+  expect effects_follow_causes(edit clock, stamp(111, 0, 9), at(10), []) fails TooFarAhead { .. }
+}
+
+test "the law about the limit is given the stamp that follows a history" {
+  expect stamps_stay_near(100ms, 1, history, event(10, :tick)) == stamp(60, 5, 1)
+}
+
+test "the law about jamming receives the peer's stamp, and then ticks" {
+  var clock = new_clock(1)
+  peer = stamp(100, top - 1, 9)
+  expect peers_never_jam(edit clock, peer, at(0), at(100)) fails CounterOverflow { time: at(100) }
+  peers_never_jam(edit clock, peer, at(0), at(101))
+  expect clock.last == stamp(101, 0, 1)
+}
