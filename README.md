@@ -70,8 +70,8 @@ Of any series of events, refusals and restarts (proved.stet):
 - Each of a node's stamps is later than all that it has issued or accepted before, whatever times are
   supplied.
 - Nodes with different identifiers never issue the same stamp.
-- A stamp is never behind the supplied time. It's at most `max_ahead` ahead of it, unless the node has
-  supplied a later time before, or has resumed from a stamp that's still further ahead than that.
+- A stamp is never behind the supplied time. It's at most `max_ahead` ahead of the latest time that the
+  node has supplied, unless the node has resumed from a stamp that's still further ahead than that.
 - Each call ends, and none panics. With Int identifiers, none allocates.
 
 A restart there keeps the identifier and the limit, and resumes from the last stamp or a greater one,

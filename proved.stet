@@ -133,38 +133,43 @@ pub fn nodes_never_collide<Node: Ordered + Copy + Owned>(
   (stamps_increase(edit one, one_events), stamps_increase(edit other, other_events))
 }
 
-// Whether the node has itself gone further ahead than `now` allows, by supplying a later time or by
-// resuming from a stamp that's beyond the limit. What a peer sends is never an excuse.
+// Whether the node has itself gone further ahead than `bound` allows, by supplying a later time or
+// by resuming from a stamp that's beyond the limit. What a peer sends is never an excuse.
 spec fn is_excuse<Node: Ordered + Copy + Owned>(
   earlier: Event<Node>,
-  now: Moment,
+  bound: Moment,
   max_ahead: Limit,
 ) -> Bool {
-  earlier.now > now or (earlier.action is :restore(found) and found.time - now > max_ahead)
+  earlier.now > bound or (earlier.action is :restore(found) and found.time - bound > max_ahead)
 }
 
 // Whatever came before, a stamp is never behind its supplied time, and it's only more than the
-// limit ahead of it with an excuse. A `restore` that comes first starts the clock from any stamp.
+// limit ahead of `bound` with an excuse. That may be the supplied time itself or any later one, so
+// a time that goes back a little only excuses that much. A `restore` that comes first starts the
+// clock from any stamp.
 pub fn stamps_stay_near<Node: Ordered + Copy + Owned>(
   max_ahead: Limit,
   node: Node,
   before: [Event<Node>],
   event: Event<Node>,
+  bound: Moment,
 ) -> Stamp<Node>? {
   require node == node
   claim if result is some(stamp) { stamp.time >= event.now }
-  claim if result is some(stamp) and not before.any(each => is_excuse(each, event.now, max_ahead)) {
-    stamp.time - event.now <= max_ahead
+  claim if result is some(stamp)
+      and event.now <= bound
+      and not before.any(each => is_excuse(each, bound, max_ahead)) {
+    stamp.time - bound <= max_ahead
   }
 
   var clock = HybridClock<Node>.new(node, max_ahead)
   for done, earlier in before {
     invariant clock.max_ahead == max_ahead
 
-    // Only an excuse can have put the clock beyond the limit of the final event's time.
+    // Only an excuse can have put the clock beyond the limit of the bound.
     invariant if clock.last is some(last)
-        and not before[..done].any(each => is_excuse(each, event.now, max_ahead)) {
-      last.time - event.now <= max_ahead
+        and not before[..done].any(each => is_excuse(each, bound, max_ahead)) {
+      last.time - bound <= max_ahead
     }
 
     _ = apply(edit clock, earlier)
@@ -218,7 +223,7 @@ fn use_every_law<Node: Ordered + Copy + Owned>(
   _ = stamps_increase(edit one, [event])
   _ = effects_follow_causes(edit one, stamp, event.now, [event])
   _ = nodes_never_collide(edit one, [event], edit other, [event])
-  _ = stamps_stay_near(max_ahead, stamp.node, [event], event)
+  _ = stamps_stay_near(max_ahead, stamp.node, [event], event, event.now)
   local_events_fit(stamp.node, max_ahead, [event.now])
   peers_never_jam(edit one, stamp, event.now, event.now)
 }

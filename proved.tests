@@ -42,7 +42,7 @@ test "the law about causes receives the cause first" {
 }
 
 test "the law about the limit is given the stamp that follows a history" {
-  expect stamps_stay_near(100ms, 1, history, event(10, :tick)) == stamp(60, 5, 1)
+  expect stamps_stay_near(100ms, 1, history, event(10, :tick), at(10)) == stamp(60, 5, 1)
 }
 
 test "the law about jamming receives the peer's stamp, and then ticks" {
