@@ -6,14 +6,17 @@
   has jumped back by more than the limit refuses healthy peers until its time recovers.
 - **What if a saved stamp is beyond the limit,** as after the limit is lowered? The spec wants both
   increasing stamps and stamps within the limit, and here only one can hold. We keep the order, and
-  treat it like a time that has gone backwards.
+  treat it like a time that has gone backwards. So a node that resumes from a peer's stamp that's a
+  year ahead, found in a shared log, is refused by its other peers for a year. `resume` could take the
+  time and fail instead, but then a node whose time was lost in a restart would need a way around that.
 
 ## Rules that must always hold
 1. Each of my node's stamps is later than its last, even if my time jumps backwards or I resume from
    my last stamp.
 2. When I accept a stamp, the one that I get back is later than it.
 3. A new stamp is never behind the time that I supplied.
-4. A new stamp is at most my limit ahead of the time that I supplied, unless that has gone backwards.
+4. A new stamp is at most my limit ahead of the time that I supplied, unless that has gone backwards
+   or I've resumed from a stamp that's further ahead.
 5. I'm refused only for a peer beyond my limit or a counter that would overflow, and then my clock is
    unchanged.
 6. Nodes with different identifiers never issue the same stamp, and all agree on the order of stamps.

@@ -44,8 +44,11 @@ or bytes, and it's a panic to build such a stamp or to start a clock with one.
 ## Using it safely
 - **Give each node its own identifier, and one clock.** A clock can't be copied. Tasks can share one
   through a port, as in `shared port Stamps = HybridClock<Int> { tick, receive }`.
-- **Save a stamp before you use it,** or the last of a batch, and resume from the greatest one saved.
-  It may be another node's. Resuming from an older stamp can repeat those that came after it.
+- **Save a stamp before you use it,** or the last of a batch, and resume from the greatest one that this
+  node has issued or accepted. Resuming from an older stamp can repeat those that came after it.
+- **`resume` doesn't apply the limit.** So pass a stamp that this node hasn't accepted, such as the
+  greatest in a log that several nodes write to, to `receive`. Otherwise one peer's wrong time becomes
+  yours, and the others refuse you too.
 - **Set `max_ahead` above the most that your machines' times can differ.** It can't be negative. A
   stamp that's exactly that far ahead is accepted, and so is one from any time in the past.
 - **Don't apply a message whose stamp was refused.** You can offer it again later. `TooFarAhead` says

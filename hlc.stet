@@ -62,9 +62,10 @@ pub fn HybridClock.new(take node: Node, max_ahead: Limit) -> HybridClock<Node> {
 }
 
 // Starts a clock whose stamps all come after `saved`, which has to be no earlier than any stamp
-// that this node has used. It may be another node's, such as the greatest in a replicated log.
+// that this node has used. It may be another node's, if this one has accepted it.
 //
-// The limit isn't applied to `saved`, so a node can restart after its time has gone backwards.
+// The limit isn't applied to `saved`, so a node can restart after its time has gone backwards. Pass
+// any other stamp, such as the greatest in a log that several nodes write to, to `receive` instead.
 pub fn HybridClock.resume(
   take node: Node,
   max_ahead: Limit,

@@ -204,6 +204,18 @@ test "a clock that resumes from a peer's stamp at the limit goes no further ahea
   expect clock.receive(stamp(100, 9, "peer"), at(0)) == stamp(100, 10, "me")
 }
 
+test "a distant stamp in a shared log is refused by receive, but taken on by resume" {
+  own = stamp(10, 0, "me")
+  distant = stamp(9000, 0, "peer")
+
+  var careful = HybridClock<Text>.resume("me", max_ahead: 100ms, saved: own)
+  expect careful.receive(distant, at(20)) fails TooFarAhead { .. }
+  expect careful.tick(at(20)) == stamp(20, 0, "me")
+
+  var careless = HybridClock<Text>.resume("me", max_ahead: 100ms, saved: distant)
+  expect careless.tick(at(20)) == stamp(9000, 1, "me")
+}
+
 test "a lowered limit applies to peers at once, and doesn't undo the saved stamp" {
   var clock = HybridClock<Text>.resume("me", max_ahead: 10ms, saved: stamp(90, 0, "me"))
   expect clock.tick(at(0)) == stamp(90, 1, "me")
