@@ -9,6 +9,13 @@
   treat it like a time that has gone backwards. So a node that resumes from a peer's stamp that's a
   year ahead, found in a shared log, is refused by its other peers for a year. `resume` could take the
   time and fail instead, but then a node whose time was lost in a restart would need a way around that.
+- **Should a peer's nearly full counter be refused?** We accept it, since the spec only refuses a
+  distant peer or an overflow. So one faulty or hostile peer can stop all of a node's events, with one
+  message for each `max_ahead` of time, and the node's last stamps can jam its own peers. Refusing
+  counters above 2^31, say, would leave room for local events, but adds a refusal that the spec lacks.
+- **Should a node's own time be checked?** We trust it, as a stamp can't be behind the supplied time.
+  So one call with a time a year ahead has peers refuse the node for a year, even after a restart.
+  `tick` could refuse a large jump, but it can't tell one from a long sleep.
 
 ## Rules that must always hold
 1. Each of my node's stamps is later than its last, even if my time jumps backwards or I resume from

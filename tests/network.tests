@@ -94,6 +94,20 @@ test "three clocks match a model as times jump, messages repeat and nodes restar
   }
 }
 
+test "a peer with a nearly full counter stops a node's events for as long as it keeps sending" {
+  var clock = HybridClock<Int>.new(0, max_ahead)
+  for micros in 0..30 {
+    now = at(micros)
+    if micros % 3 == 0 {
+      _ = clock.receive(Stamp<Int> { time: now + max_ahead, counter: top - 1, node: 9 }, now)
+    }
+
+    expect clock.tick(now) fails CounterOverflow { .. }
+  }
+
+  expect clock.tick(at(31)) == Stamp<Int> { time: at(31), counter: 0, node: 0 }
+}
+
 shared port Stamps = HybridClock<Int> { tick, receive }
 
 test "tasks that share a clock get different stamps, though they bring stale times"
