@@ -12,7 +12,8 @@
 - **Should a peer's nearly full counter be refused?** We accept it, since the spec only refuses a
   distant peer or an overflow. So one faulty or hostile peer can stop all of a node's events, with one
   message for each `max_ahead` of time, and the node's last stamps can jam its own peers. Refusing
-  counters above 2^31, say, would leave room for local events, but adds a refusal that the spec lacks.
+  counters above 2^31, say, would leave room for local events, but a peer could then push a node's
+  stamps over that mark, and have the others refuse them.
 - **Should a node's own time be checked?** We trust it, as a stamp can't be behind the supplied time.
   So one call with a time a year ahead has peers refuse the node for a year, even after a restart.
   `tick` could refuse a large jump, but it can't tell one from a long sleep.

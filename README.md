@@ -56,7 +56,8 @@ or bytes, and it's a panic to build such a stamp or to start a clock with one.
 - **Your own time is trusted.** If you once supply a time far in the future, your stamps stay there,
   and peers refuse them, until real time catches up.
 - **Peers aren't authenticated.** One that sends a nearly full counter can make your events fail until
-  your time passes that stamp's, which is at most `max_ahead` ahead. It can keep that up by sending more.
+  your time passes that stamp's, which is at most `max_ahead` ahead. It can keep that up by sending
+  more.
 
 ## What's proved
 The proofs are for Int, F64 and Text identifiers, and for one record, which has a Text and a number.
@@ -98,8 +99,8 @@ Also in proved.stet:
 - **That a clock can't be copied,** or have its fields set. The compiler enforces that, and
   test/misuse.sh checks that it refuses programs that try.
 - **That saved stamps stay readable.** hlc.tests holds the exact bytes and JSON of three stamps, one for
-  each of Int, Text and a record. It also tries some that are cut short, out of range or hold a NaN.
-- **That a NaN is refused** in an identifier that's a record, and that starting a clock with one panics.
+  each of Int, Text and a record. It also tries some that are cut short or out of range.
+- **That an identifier with a NaN is refused.** It's checked at run time, and the proofs rely on that.
 - **Sharing a clock between tasks,** and how stamps and failures are printed.
 
 Three clocks that exchange stamps and restart are also compared with a model (tests/network.tests).
