@@ -1,22 +1,10 @@
 # Notes
 
 ## Open questions about the spec
-- **Is a peer too far ahead of the supplied time, or of the clock?** We measure from the supplied
-  time alone, so that peers can't drag a clock ahead one limit at a time. So a node whose own time
-  has jumped back by more than the limit refuses healthy peers until its time recovers.
-- **What if a saved stamp is beyond the limit,** as after the limit is lowered? The spec wants both
-  increasing stamps and stamps within the limit, and here only one can hold. We keep the order, and
-  treat it like a time that has gone backwards. So a node that resumes from a peer's stamp that's a
-  year ahead, found in a shared log, is refused by its other peers for a year. `resume` could take the
-  time and fail instead, but then a node whose time was lost in a restart would need a way around that.
-- **Should a peer's nearly full counter be refused?** We accept it, since the spec only refuses a
-  distant peer or an overflow. So one faulty or hostile peer can stop all of a node's events, with one
-  message for each `max_ahead` of time, and the node's last stamps can jam its own peers. Refusing
-  counters above 2^31, say, would leave room for local events, but a peer could then push a node's
-  stamps over that mark, and have the others refuse them.
-- **Should a node's own time be checked?** We trust it, as a stamp can't be behind the supplied time.
-  So one call with a time a year ahead has peers refuse the node for a year, even after a restart.
-  `tick` could refuse a large jump, but it can't tell one from a long sleep.
+- **Does rule 10 cover the stamps from before my clock ran under a ceiling?** Only once I've saved one
+  of that clock's offers, since `recover` is given nothing but a ceiling. An older ceiling, or one that
+  I made up, may be below the stamp that I resumed from. So until that first save, I have to restart
+  from my saved stamp, as README.md says.
 
 ## Rules that must always hold
 1. Each of my node's stamps is later than its last, even if my time jumps backwards or I resume from
@@ -25,9 +13,35 @@
 3. A new stamp is never behind the time that I supplied.
 4. A new stamp is at most my limit ahead of the time that I supplied, unless that has gone backwards
    or I've resumed from a stamp that's further ahead.
-5. I'm refused only for a peer beyond my limit or a counter that would overflow, and then my clock is
-   unchanged.
+5. I'm refused a stamp only for a peer beyond my limit, a counter that would overflow or, under a
+   ceiling, a time that no confirmed ceiling covers. The first of those that applies is reported, and
+   my clock is unchanged.
 6. Nodes with different identifiers never issue the same stamp, and all agree on the order of stamps.
-7. Every step takes constant time, and no time or stamp can crash it.
+7. Every step takes constant time, and no time, stamp or ceiling can crash it.
 8. I can't copy a clock, or change it except by its methods.
-9. A stamp that I've saved as bytes or JSON is read as the same stamp by every later version.
+9. A stamp or a ceiling that I've saved as bytes or JSON is read as the same one by every later version.
+10. Wherever I crash, even between saving and confirming, once I recover from the greatest ceiling that
+    I saved, every new stamp is later than all that I issued or accepted before, whatever times I supply.
+11. Under a ceiling, I get the same stamps as without one, up to and including the ceiling's time, and
+    none until I've confirmed one. A call that needs a later time is refused with an offer, and succeeds
+    once I confirm that.
+12. Recovery is refused until my time is past the ceiling, so even repeated crashes can't push my stamps
+    ahead of my time.
+
+## Other rules
+- The limit is measured from the time that I supply alone, even after a recovery. So if my time jumps
+  back by more than the limit, I refuse healthy peers until it recovers.
+- Resuming from a stamp doesn't apply the limit.
+- A nearly full counter is no reason to refuse a peer.
+- My own time is trusted, however far it jumps.
+- An identifier that holds a NaN is refused, even in a stamp that an earlier version saved.
+- A reserve can't be negative.
+- An offer is the time that the stamp needs plus the reserve, or the latest possible time if the sum
+  would pass it.
+- Asking whether a save is due never changes my clock. I get the offer for a local event, unless a
+  ceiling is confirmed and either more than half the reserve is left between that event's time and the
+  ceiling, or the offer wouldn't raise it.
+- If a local event would overflow the counter, asking goes by the time at which the counter ran out.
+- Confirming a ceiling that's no higher than my clock's changes nothing.
+- A recovered clock has the ceiling that I gave it and no last stamp. Its stamps are at least a
+  microsecond past that ceiling, with counters that start from 0 as usual.
