@@ -2,7 +2,7 @@
 // proofs, and users can't import it.
 import bytes
 import json
-import ./hlc { HybridClock, Limit, Stamp }
+import ./hlc { Ceiling, HybridClock, Limit, Stamp }
 
 // Stamps sort by time, then counter, then node, and tie only if all three are the same.
 pub fn stamps_sort_by_parts<Node: Ordered + Copy + Owned>(a: Stamp<Node>, b: Stamp<Node>) {
@@ -35,6 +35,12 @@ pub proof fn stamps_read_back(numbered: Stamp<Int>, named: Stamp<Text>) {
   claim bytes.try_decode<Stamp<Text>>(bytes.encode(named)) == named
   claim json.try_decode<Stamp<Int>>(json.encode(numbered)) == numbered
   claim json.try_decode<Stamp<Text>>(json.encode(named)) == named
+}
+
+// So is a ceiling.
+pub proof fn ceilings_read_back(ceiling: Ceiling) {
+  claim bytes.try_decode<Ceiling>(bytes.encode(ceiling)) == ceiling
+  claim json.try_decode<Ceiling>(json.encode(ceiling)) == ceiling
 }
 
 // `restart` resumes from the last stamp. `restore` also finds another saved stamp, which may be any

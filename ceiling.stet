@@ -1,0 +1,9 @@
+// A clock that survives a crash by having a ceiling saved now and then, and not every stamp.
+
+part of hlc
+
+// A time that a node's stamps won't pass. It's the only thing that has to be saved.
+pub data Ceiling { time: Moment }
+
+Ceiling is Ordered
+pub Ceiling is Json, Bytes
