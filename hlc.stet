@@ -96,7 +96,7 @@ pub fn HybridClock.tick(edit self, now: Moment) -> Stamp<Node> fails CounterOver
     result.time == time and result.counter == first_free(old @last, time)
   }
 
-  @issue(if @last is some(last) { last.reading().next(now) } else { Reading.first(now) })
+  @issue(reading_for_tick(@last, now))
 }
 
 // Accepts a peer's stamp, and returns a later one for the event of receiving it. A stamp from the
@@ -124,19 +124,34 @@ pub fn HybridClock.receive(edit self, peer: Stamp<Node>, now: Moment) -> Stamp<N
     result.counter == max(first_free(old @last, time), first_free(some(peer), time))
   }
 
-  // This is measured from `now` and not from the last stamp, or else a series of stamps could drag
-  // the clock any distance ahead.
-  ahead = peer.time - now
-  if ahead > @max_ahead { fail TooFarAhead { ahead, max_ahead: @max_ahead } }
-
-  latest = if @last is some(last) { max(last.reading(), peer.reading()) } else { peer.reading() }
-  @issue(latest.next(now))
+  check_distance(peer.time, now, @max_ahead)
+  @issue(reading_for_receive(@last, peer, now))
 }
 
 fn HybridClock.issue(edit self, reading: Reading) -> Stamp<Node> {
   stamp = Stamp { time: reading.time, counter: reading.counter, node: @node }
   @last = stamp
   stamp
+}
+
+// This is measured from `now` and not from the last stamp, or else a series of stamps could drag
+// the clock any distance ahead.
+fn check_distance(peer_time: Moment, now: Moment, max_ahead: Limit) {
+  ahead = peer_time - now
+  if ahead > max_ahead { fail TooFarAhead { ahead, max_ahead } }
+}
+
+fn reading_for_tick<Node: Ordered + Copy + Owned>(last: Stamp<Node>?, now: Moment) -> Reading {
+  if last is some(own) { own.reading().next(now) } else { Reading.first(now) }
+}
+
+fn reading_for_receive<Node: Ordered + Copy + Owned>(
+  last: Stamp<Node>?,
+  peer: Stamp<Node>,
+  now: Moment,
+) -> Reading {
+  latest = if last is some(own) { max(own.reading(), peer.reading()) } else { peer.reading() }
+  latest.next(now)
 }
 
 // A stamp without its node. A new stamp always has a later reading than its causes, so that it
