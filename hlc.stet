@@ -6,8 +6,6 @@ pub module
 import bytes { Bytes }
 import json { Json }
 
-part ceiling
-
 must not panic
 
 // Stamps are ordered by time, then by counter, and then by node, so the fields have to stay in this

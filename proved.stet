@@ -2,7 +2,8 @@
 // proofs, and users can't import it.
 import bytes
 import json
-import ./hlc { Ceiling, HybridClock, Limit, Stamp }
+import ./ceilings { Ceiling }
+import ./hlc { HybridClock, Limit, Stamp }
 
 // Stamps sort by time, then counter, then node, and tie only if all three are the same.
 pub fn stamps_sort_by_parts<Node: Ordered + Copy + Owned>(a: Stamp<Node>, b: Stamp<Node>) {

@@ -1,7 +1,6 @@
-// Tests of one clock under a ceiling. Times are in microseconds.
+// Times are in microseconds.
 import bytes
 import codec
-import hlc { Ceiling }
 import json
 
 const latest = 1 << 59
