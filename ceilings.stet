@@ -6,6 +6,8 @@ pub module
 
 import bytes { Bytes }
 import json { Json }
+import ./hlc { CounterOverflow, HybridClock, Limit, Reading, Stamp, TooFarAhead }
+import ./hlc { first_free, is_exhausted, time_reached }
 
 must not panic
 
@@ -14,3 +16,133 @@ pub data Ceiling { time: Moment }
 
 Ceiling is Ordered
 pub Ceiling is Json, Bytes
+
+// How far past a stamp's time an offered ceiling is.
+pub type Reserve = Duration where it >= 0s
+
+// A stamp was refused because no confirmed ceiling covers its time. Once `offer` has been saved and
+// confirmed, the same call succeeds.
+pub data NeedsCeiling { offer: Ceiling }
+
+NeedsCeiling is Shown {
+  fn text(self) -> LogLine { "the clock needs a higher ceiling, and offers {@offer.time}" }
+}
+
+// One node's clock, which gives a HybridClock's stamps, but none whose time is past its ceiling.
+pub unique type CeilingClock<Node: Ordered + Copy + Owned> {
+  pub readonly node: Node,
+  pub readonly max_ahead: Limit,
+  pub readonly reserve: Reserve,
+  pub readonly last: Stamp<Node>?,  // The last stamp that it issued, or else resumed from.
+  pub readonly ceiling: Ceiling?,   // The highest that has been confirmed.
+} where node == node
+  claim every method {
+    identical(@node, old @node) and @max_ahead == old @max_ahead and @reserve == old @reserve
+  }
+
+// Puts a new or resumed clock under a ceiling. It issues nothing until one is confirmed.
+pub fn CeilingClock.new(take clock: HybridClock<Node>, reserve: Reserve) -> CeilingClock<Node> {
+  claim identical(result.node, old clock.node) and identical(result.last, old clock.last)
+  claim result.max_ahead == old clock.max_ahead and result.reserve == reserve
+  claim result.ceiling is none
+
+  CeilingClock {
+    node: clock.node,
+    max_ahead: clock.max_ahead,
+    reserve,
+    last: clock.last,
+    ceiling: none,
+  }
+}
+
+// Lets stamps go up to and including the ceiling's time. Only call it once that's safely saved.
+pub fn CeilingClock.confirm(edit self, saved: Ceiling) {
+  claim @ceiling == if covers(old @ceiling, saved.time) { old @ceiling } else { saved }
+  claim identical(@last, old @last)
+
+  if @ceiling is some(ceiling) and saved <= ceiling { return }
+  @ceiling = saved
+}
+
+// Returns a stamp for a local event, as `HybridClock.tick` does, if the ceiling covers it.
+pub fn CeilingClock.tick(edit self, now: Moment) -> Stamp<Node>
+    fails CounterOverflow | NeedsCeiling {
+  spec time = time_reached(old @last, now)
+  spec overflows = is_exhausted(old @last, time)
+
+  claim (fails CounterOverflow) == overflows
+  claim fails == (overflows or not covers(@ceiling, time))
+  claim if fails CounterOverflow(refusal) { refusal.time == time }
+  claim if fails NeedsCeiling(refusal) { is_offer(refusal.offer, time, @reserve) }
+  claim if fails { identical(self, old self) }
+  claim @ceiling == old @ceiling
+  claim if succeeds {
+    identical(@last, some(result)) and identical(result.node, @node)
+  }
+
+  claim if succeeds and old @last is some(last) { result > last }
+  claim if succeeds {
+    result.time == time and result.counter == first_free(old @last, time)
+  }
+
+  @issue(hlc.reading_for_tick(@last, now))
+}
+
+// Accepts a peer's stamp, as `HybridClock.receive` does, if the ceiling covers the one to return.
+pub fn CeilingClock.receive(edit self, peer: Stamp<Node>, now: Moment) -> Stamp<Node>
+    fails TooFarAhead | CounterOverflow | NeedsCeiling {
+  spec is_distant = peer.time - now > old @max_ahead
+  spec time = max(time_reached(old @last, now), peer.time)
+  spec overflows = is_exhausted(old @last, time) or is_exhausted(some(peer), time)
+
+  claim (fails TooFarAhead) == is_distant
+  claim (fails CounterOverflow) == (overflows and not is_distant)
+  claim fails == (is_distant or overflows or not covers(@ceiling, time))
+  claim if fails TooFarAhead(refusal) {
+    refusal.ahead == peer.time - now and refusal.max_ahead == @max_ahead
+  }
+
+  claim if fails CounterOverflow(refusal) { refusal.time == time }
+  claim if fails NeedsCeiling(refusal) { is_offer(refusal.offer, time, @reserve) }
+  claim if fails { identical(self, old self) }
+  claim @ceiling == old @ceiling
+  claim if succeeds {
+    identical(@last, some(result)) and identical(result.node, @node)
+  }
+
+  claim if succeeds and old @last is some(last) { result > last }
+  claim if succeeds { result > peer and result.time == time }
+  claim if succeeds {
+    result.counter == max(first_free(old @last, time), first_free(some(peer), time))
+  }
+
+  hlc.check_distance(peer.time, now, @max_ahead)
+  @issue(hlc.reading_for_receive(@last, peer, now))
+}
+
+fn CeilingClock.issue(edit self, reading: Reading) -> Stamp<Node> {
+  is_covered = @ceiling is some(ceiling) and reading.time <= ceiling.time
+  if not is_covered { fail NeedsCeiling { offer: @offer_for(reading.time) } }
+
+  stamp = Stamp { time: reading.time, counter: reading.counter, node: @node }
+  @last = stamp
+  stamp
+}
+
+// A sum of a Moment and a Duration stops at the latest possible time, as an offer has to.
+fn CeilingClock.offer_for(self, time: Moment) -> Ceiling { Ceiling { time: time + @reserve } }
+
+// The claims above are written in terms of these definitions, which are never compiled.
+
+spec fn covers(ceiling: Ceiling?, time: Moment) -> Bool {
+  ceiling is some(confirmed) and time <= confirmed.time
+}
+
+// The time plus the reserve, or else the latest possible time, in microseconds.
+spec fn offered_micros(time: Moment, reserve: Reserve) -> Int {
+  min(time.micros() + reserve.micros(), 1 << 59)
+}
+
+spec fn is_offer(offer: Ceiling, time: Moment, reserve: Reserve) -> Bool {
+  offer.time.micros() == offered_micros(time, reserve)
+}

@@ -2,12 +2,109 @@
 import bytes
 import codec
 import json
+import sim
+import tasks
 
 const latest = 1 << 59
+const top: u32 = 0xffff_ffff
 
 fn at(micros: Int) -> Moment { Moment.checked_from_micros(micros) else panic("a Moment") }
 
 fn ceiling(micros: Int) -> Ceiling { Ceiling { time: at(micros) } }
+
+fn stamp(micros: Int, counter: u32, node: Str = "me") -> Stamp<Text> {
+  Stamp { time: at(micros), counter, node }
+}
+
+fn new_clock(reserve: Reserve = 1000us) -> CeilingClock<Text> {
+  CeilingClock<Text>.new(HybridClock<Text>.new("me", max_ahead: 500us), reserve)
+}
+
+fn resumed_clock(saved: Stamp<Text>) -> CeilingClock<Text> {
+  CeilingClock<Text>.new(HybridClock<Text>.resume("me", max_ahead: 500us, saved), reserve: 1000us)
+}
+
+test "a clock issues nothing until a ceiling is confirmed, and then stamps up to its time" {
+  var clock = new_clock()
+  expect clock.ceiling is none
+  expect clock.tick(at(10_000)) fails NeedsCeiling { offer: ceiling(11_000) }
+
+  clock.confirm(ceiling(11_000))
+  expect clock.tick(at(10_000)) == stamp(10_000, 0)
+  expect clock.tick(at(11_000)) == stamp(11_000, 0)
+  expect clock.tick(at(11_000)) == stamp(11_000, 1)
+  expect clock.tick(at(11_001)) fails NeedsCeiling { offer: ceiling(12_001) }
+  expect clock.last == stamp(11_000, 1)
+}
+
+test "confirming a ceiling that's no higher changes nothing" {
+  var clock = new_clock()
+  clock.confirm(ceiling(11_600))
+  clock.confirm(ceiling(each(11_500, 11_600)))
+  expect clock.ceiling == ceiling(11_600)
+  expect clock.tick(at(11_600)) == stamp(11_600, 0)
+}
+
+test "a distant peer and an overflow are reported ahead of the ceiling" {
+  var clock = new_clock()
+  clock.confirm(ceiling(11_000))
+  now = at(10_800)
+  expect clock.receive(stamp(11_301, 0, "peer"), now) fails TooFarAhead {
+    ahead: 501us,
+    max_ahead: 500us,
+  }
+
+  expect clock.receive(stamp(11_300, top, "peer"), now) fails CounterOverflow { time: at(11_300) }
+  expect clock.receive(stamp(11_300, 7, "peer"), now) fails NeedsCeiling { offer: ceiling(12_300) }
+  expect clock.last is none
+
+  clock.confirm(ceiling(12_300))
+  expect clock.receive(stamp(11_300, 7, "peer"), now) == stamp(11_300, 8)
+}
+
+test "a local event's overflow is reported even with no ceiling confirmed" {
+  var clock = resumed_clock(stamp(50_000, top))
+  expect clock.tick(at(10_000)) fails CounterOverflow { time: at(50_000) }
+  expect clock.tick(at(50_001)) fails NeedsCeiling { offer: ceiling(51_001) }
+}
+
+test "a resumed clock's offer is worked out from its saved stamp" {
+  var clock = resumed_clock(stamp(50_000, 9))
+  expect clock.tick(at(10_000)) fails NeedsCeiling { offer: ceiling(51_000) }
+  clock.confirm(ceiling(51_000))
+  expect clock.tick(at(10_000)) == stamp(50_000, 10)
+}
+
+test "an offer stops at the latest possible time" {
+  var clock = new_clock()
+  expect clock.tick(at(latest - 1001)) fails NeedsCeiling { offer: ceiling(latest - 1) }
+  expect clock.tick(at(latest - each(1000, 999, 0))) fails NeedsCeiling { offer: ceiling(latest) }
+  clock.confirm(ceiling(latest))
+  expect clock.tick(at(latest)) == stamp(latest, 0)
+}
+
+test "a reserve of zero offers the stamp's own time" {
+  var clock = new_clock(reserve: 0s)
+  expect clock.tick(at(10_000)) fails NeedsCeiling { offer: ceiling(10_000) }
+  clock.confirm(ceiling(10_000))
+  expect clock.tick(at(10_000)) == stamp(10_000, 0)
+  expect clock.tick(at(10_000)) == stamp(10_000, 1)
+}
+
+fn panics(step: fn() -> Duration) -> Bool {
+  _ = tasks.isolated(() => step()) catch tasks.StopReport(_) { return true }
+  false
+}
+
+test "a negative reserve panics, and doesn't start a clock" {
+  reserve = each(0s, -1us)
+  if reserve < 0s { sim.allow_panics(1) }
+  expect panics(() => new_clock(reserve).reserve) == (reserve < 0s)
+  expect (Reserve.of(reserve) is none) == (reserve < 0s)
+}
+
+expect "{NeedsCeiling { offer: ceiling(11_000) }}"
+  == "the clock needs a higher ceiling, and offers 1970-01-01T00:00:00.011Z"
 
 expect [ceiling(2), ceiling(10), ceiling(-30)].max() == ceiling(10)
 

@@ -134,16 +134,19 @@ fn HybridClock.issue(edit self, reading: Reading) -> Stamp<Node> {
 
 // This is measured from `now` and not from the last stamp, or else a series of stamps could drag
 // the clock any distance ahead.
-fn check_distance(peer_time: Moment, now: Moment, max_ahead: Limit) {
+internal fn check_distance(peer_time: Moment, now: Moment, max_ahead: Limit) {
   ahead = peer_time - now
   if ahead > max_ahead { fail TooFarAhead { ahead, max_ahead } }
 }
 
-fn reading_for_tick<Node: Ordered + Copy + Owned>(last: Stamp<Node>?, now: Moment) -> Reading {
+internal fn reading_for_tick<Node: Ordered + Copy + Owned>(
+  last: Stamp<Node>?,
+  now: Moment,
+) -> Reading {
   if last is some(own) { own.reading().next(now) } else { Reading.first(now) }
 }
 
-fn reading_for_receive<Node: Ordered + Copy + Owned>(
+internal fn reading_for_receive<Node: Ordered + Copy + Owned>(
   last: Stamp<Node>?,
   peer: Stamp<Node>,
   now: Moment,
@@ -154,7 +157,7 @@ fn reading_for_receive<Node: Ordered + Copy + Owned>(
 
 // A stamp without its node. A new stamp always has a later reading than its causes, so that it
 // sorts after them whichever nodes they came from.
-data Reading { time: Moment, counter: u32 }
+internal data Reading { time: Moment, counter: u32 }
 
 Reading is Ordered
 
@@ -170,19 +173,28 @@ fn Reading.next(self, now: Moment) -> Reading {
   Reading { time: @time, counter }
 }
 
-// The claims above are written in terms of these definitions, which are never compiled.
+// The clocks' claims are written in terms of these definitions, which are never compiled.
 
 // The later of `now` and the stamp's time.
-spec fn time_reached<Node: Ordered + Copy + Owned>(stamp: Stamp<Node>?, now: Moment) -> Moment {
+internal spec fn time_reached<Node: Ordered + Copy + Owned>(
+  stamp: Stamp<Node>?,
+  now: Moment,
+) -> Moment {
   if stamp is some(known) { max(known.time, now) } else { now }
 }
 
 // The lowest counter that the stamp leaves free at `time`, which is no earlier than its own.
-spec fn first_free<Node: Ordered + Copy + Owned>(stamp: Stamp<Node>?, time: Moment) -> Int {
+internal spec fn first_free<Node: Ordered + Copy + Owned>(
+  stamp: Stamp<Node>?,
+  time: Moment,
+) -> Int {
   if stamp is some(known) and known.time == time { known.counter + 1 } else { 0 }
 }
 
 // Whether the stamp has the highest counter, at a time that `now` hasn't passed.
-spec fn is_exhausted<Node: Ordered + Copy + Owned>(stamp: Stamp<Node>?, now: Moment) -> Bool {
+internal spec fn is_exhausted<Node: Ordered + Copy + Owned>(
+  stamp: Stamp<Node>?,
+  now: Moment,
+) -> Bool {
   stamp is some(known) and known.counter == 0xffff_ffff and known.time >= now
 }
