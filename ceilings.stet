@@ -55,6 +55,22 @@ pub fn CeilingClock.new(take clock: HybridClock<Node>, reserve: Reserve) -> Ceil
   }
 }
 
+// Returns a ceiling to save and confirm, if a save is due. It's always higher than the clock's.
+pub fn CeilingClock.offer(self, now: Moment) -> Ceiling? {
+  spec needed = time_reached(@last, now)
+
+  claim if result is some(offer) { is_offer(offer, needed, @reserve) }
+  claim (result is none)
+    == (@ceiling is some(ceiling)
+      and (2 * (ceiling.time.micros() - needed.micros()) > @reserve.micros()
+        or offered_micros(needed, @reserve) <= ceiling.time.micros()))
+
+  time = if @last is some(last) { max(last.time, now) } else { now }
+  offer = @offer_for(time)
+  ceiling = @ceiling else return offer
+  if ceiling.time - time > @reserve / 2 or offer <= ceiling { none } else { offer }
+}
+
 // Lets stamps go up to and including the ceiling's time. Only call it once that's safely saved.
 pub fn CeilingClock.confirm(edit self, saved: Ceiling) {
   claim @ceiling == if covers(old @ceiling, saved.time) { old @ceiling } else { saved }

@@ -26,6 +26,7 @@ fn resumed_clock(saved: Stamp<Text>) -> CeilingClock<Text> {
 
 test "a clock issues nothing until a ceiling is confirmed, and then stamps up to its time" {
   var clock = new_clock()
+  expect clock.offer(at(10_000)) == ceiling(11_000)
   expect clock.ceiling is none
   expect clock.tick(at(10_000)) fails NeedsCeiling { offer: ceiling(11_000) }
 
@@ -81,6 +82,7 @@ test "an offer stops at the latest possible time" {
   expect clock.tick(at(latest - each(1000, 999, 0))) fails NeedsCeiling { offer: ceiling(latest) }
   clock.confirm(ceiling(latest))
   expect clock.tick(at(latest)) == stamp(latest, 0)
+  expect clock.offer(at(latest)) is none
 }
 
 test "a reserve of zero offers the stamp's own time" {
@@ -89,6 +91,54 @@ test "a reserve of zero offers the stamp's own time" {
   clock.confirm(ceiling(10_000))
   expect clock.tick(at(10_000)) == stamp(10_000, 0)
   expect clock.tick(at(10_000)) == stamp(10_000, 1)
+  expect clock.offer(at(10_000)) is none
+  expect clock.offer(at(10_001)) == ceiling(10_001)
+}
+
+test "a save is due once at most half the reserve is left after a local event's time" {
+  var clock = new_clock()
+  clock.confirm(ceiling(11_000))
+  expect clock.offer(at(10_499)) is none
+  expect clock.offer(at(10_500)) == ceiling(11_500)
+  expect clock.receive(stamp(10_600, 3, "peer"), at(10_100)) == stamp(10_600, 4)
+  expect clock.offer(at(10_100)) == ceiling(11_600)
+
+  clock.confirm(ceiling(11_600))
+  clock.confirm(ceiling(11_500))
+  expect clock.tick(at(11_600)) == stamp(11_600, 0)
+}
+
+test "half of an odd reserve isn't rounded up" {
+  var clock = new_clock(reserve: 5us)
+  clock.confirm(ceiling(100))
+  expect clock.offer(at(97)) is none
+  expect clock.offer(at(98)) == ceiling(103)
+}
+
+test "the longest reserve is measured exactly, from the first time to the last" {
+  var clock = new_clock(reserve: at(latest) - at(-latest))
+  expect clock.offer(at(-latest)) == ceiling(latest)
+  clock.confirm(ceiling(1))
+  expect clock.offer(at(-latest)) is none
+  expect clock.offer(at(1 - latest)) == ceiling(latest)
+}
+
+test "asking with a full counter goes by the time at which it ran out" {
+  expect resumed_clock(stamp(50_000, top)).offer(at(10_000)) == ceiling(51_000)
+}
+
+test "a node that asks before each event is never refused, and saves twice in each reserve" {
+  var clock = new_clock(), offers = 0
+  for micros in 0..1_000_000 by 10 {
+    if clock.offer(at(micros)) is some(offer) {
+      clock.confirm(offer)
+      offers += 1
+    }
+
+    expect clock.tick(at(micros)) == stamp(micros, 0)
+  }
+
+  expect clock.last == stamp(999_990, 0) and offers == 2000
 }
 
 fn panics(step: fn() -> Duration) -> Bool {
