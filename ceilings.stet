@@ -28,6 +28,13 @@ NeedsCeiling is Shown {
   fn text(self) -> LogLine { "the clock needs a higher ceiling, and offers {@offer.time}" }
 }
 
+// Recovery was refused because the supplied time has yet to pass `time`, which is the ceiling's.
+pub data TooSoonToRecover { time: Moment }
+
+TooSoonToRecover is Shown {
+  fn text(self) -> LogLine { "the clock can't recover until the time is past {@time}" }
+}
+
 // One node's clock, which gives a HybridClock's stamps, but none whose time is past its ceiling.
 pub unique type CeilingClock<Node: Ordered + Copy + Owned> {
   pub readonly node: Node,
@@ -35,16 +42,19 @@ pub unique type CeilingClock<Node: Ordered + Copy + Owned> {
   pub readonly reserve: Reserve,
   pub readonly last: Stamp<Node>?,  // The last stamp that it issued, or else resumed from.
   pub readonly ceiling: Ceiling?,   // The highest that has been confirmed.
+  pub readonly earliest: Moment?,   // After a recovery, the earliest time that a stamp can have.
 } where node == node
   claim every method {
     identical(@node, old @node) and @max_ahead == old @max_ahead and @reserve == old @reserve
   }
 
+  claim every method { @earliest == old @earliest }
+
 // Puts a new or resumed clock under a ceiling. It issues nothing until one is confirmed.
 pub fn CeilingClock.new(take clock: HybridClock<Node>, reserve: Reserve) -> CeilingClock<Node> {
   claim identical(result.node, old clock.node) and identical(result.last, old clock.last)
   claim result.max_ahead == old clock.max_ahead and result.reserve == reserve
-  claim result.ceiling is none
+  claim result.ceiling is none and result.earliest is none
 
   CeilingClock {
     node: clock.node,
@@ -52,12 +62,39 @@ pub fn CeilingClock.new(take clock: HybridClock<Node>, reserve: Reserve) -> Ceil
     reserve,
     last: clock.last,
     ceiling: none,
+    earliest: none,
   }
+}
+
+// Starts a clock after a crash. `saved` has to be the greatest ceiling that this node has saved,
+// whether or not it was confirmed. The clock needs a higher one before it issues anything.
+pub fn CeilingClock.recover(
+  take node: Node,
+  max_ahead: Limit,
+  reserve: Reserve,
+  saved: Ceiling,
+  now: Moment,
+) -> CeilingClock<Node> fails TooSoonToRecover {
+  require node == node
+  claim fails == (now <= saved.time)
+  claim if fails TooSoonToRecover(refusal) { refusal.time == saved.time }
+  claim if succeeds {
+    identical(result.node, old node) and result.max_ahead == max_ahead and result.reserve == reserve
+  }
+
+  claim if succeeds { result.ceiling == saved and result.last is none }
+  claim if succeeds {
+    result.earliest is some(earliest) and earliest - saved.time == 1us
+  }
+
+  // Without this, each crash could put the node's stamps another reserve ahead of its time.
+  if now <= saved.time { fail TooSoonToRecover { time: saved.time } }
+  CeilingClock { node, max_ahead, reserve, last: none, ceiling: saved, earliest: saved.time + 1us }
 }
 
 // Returns a ceiling to save and confirm, if a save is due. It's always higher than the clock's.
 pub fn CeilingClock.offer(self, now: Moment) -> Ceiling? {
-  spec needed = time_reached(@last, now)
+  spec needed = time_needed(self, now)
 
   claim if result is some(offer) { is_offer(offer, needed, @reserve) }
   claim (result is none)
@@ -65,7 +102,7 @@ pub fn CeilingClock.offer(self, now: Moment) -> Ceiling? {
       and (2 * (ceiling.time.micros() - needed.micros()) > @reserve.micros()
         or offered_micros(needed, @reserve) <= ceiling.time.micros()))
 
-  time = if @last is some(last) { max(last.time, now) } else { now }
+  time = @past_recovery(if @last is some(last) { max(last.time, now) } else { now })
   offer = @offer_for(time)
   ceiling = @ceiling else return offer
   if ceiling.time - time > @reserve / 2 or offer <= ceiling { none } else { offer }
@@ -83,7 +120,7 @@ pub fn CeilingClock.confirm(edit self, saved: Ceiling) {
 // Returns a stamp for a local event, as `HybridClock.tick` does, if the ceiling covers it.
 pub fn CeilingClock.tick(edit self, now: Moment) -> Stamp<Node>
     fails CounterOverflow | NeedsCeiling {
-  spec time = time_reached(old @last, now)
+  spec time = time_needed(old self, now)
   spec overflows = is_exhausted(old @last, time)
 
   claim (fails CounterOverflow) == overflows
@@ -101,14 +138,14 @@ pub fn CeilingClock.tick(edit self, now: Moment) -> Stamp<Node>
     result.time == time and result.counter == first_free(old @last, time)
   }
 
-  @issue(hlc.reading_for_tick(@last, now))
+  @issue(hlc.reading_for_tick(@last, @past_recovery(now)))
 }
 
 // Accepts a peer's stamp, as `HybridClock.receive` does, if the ceiling covers the one to return.
 pub fn CeilingClock.receive(edit self, peer: Stamp<Node>, now: Moment) -> Stamp<Node>
     fails TooFarAhead | CounterOverflow | NeedsCeiling {
   spec is_distant = peer.time - now > old @max_ahead
-  spec time = max(time_reached(old @last, now), peer.time)
+  spec time = max(time_needed(old self, now), peer.time)
   spec overflows = is_exhausted(old @last, time) or is_exhausted(some(peer), time)
 
   claim (fails TooFarAhead) == is_distant
@@ -133,7 +170,7 @@ pub fn CeilingClock.receive(edit self, peer: Stamp<Node>, now: Moment) -> Stamp<
   }
 
   hlc.check_distance(peer.time, now, @max_ahead)
-  @issue(hlc.reading_for_receive(@last, peer, now))
+  @issue(hlc.reading_for_receive(@last, peer, @past_recovery(now)))
 }
 
 fn CeilingClock.issue(edit self, reading: Reading) -> Stamp<Node> {
@@ -145,10 +182,23 @@ fn CeilingClock.issue(edit self, reading: Reading) -> Stamp<Node> {
   stamp
 }
 
+// The stamps from before a crash may have any time up to the recovered ceiling, so a time that has
+// gone back there counts as the first one past it.
+fn CeilingClock.past_recovery(self, time: Moment) -> Moment { max(time, @earliest else time) }
+
 // A sum of a Moment and a Duration stops at the latest possible time, as an offer has to.
 fn CeilingClock.offer_for(self, time: Moment) -> Ceiling { Ceiling { time: time + @reserve } }
 
 // The claims above are written in terms of these definitions, which are never compiled.
+
+// The time that a local event's stamp would have.
+spec fn time_needed<Node: Ordered + Copy + Owned>(
+  clock: CeilingClock<Node>,
+  now: Moment,
+) -> Moment {
+  reached = time_reached(clock.last, now)
+  if clock.earliest is some(earliest) and earliest > reached { earliest } else { reached }
+}
 
 spec fn covers(ceiling: Ceiling?, time: Moment) -> Bool {
   ceiling is some(confirmed) and time <= confirmed.time

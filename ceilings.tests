@@ -141,16 +141,81 @@ test "a node that asks before each event is never refused, and saves twice in ea
   expect clock.last == stamp(999_990, 0) and offers == 2000
 }
 
+fn recovered_clock(saved: Int, now: Int) -> CeilingClock<Text> {
+  CeilingClock<Text>.recover("me", max_ahead: 500us, reserve: 1000us, ceiling(saved), at(now))
+}
+
+test "recovery is refused until the time is past the ceiling" {
+  expect recovered_clock(12_300, now: each(10_900, 12_300)) fails TooSoonToRecover {
+    time: at(12_300),
+  }
+
+  clock = recovered_clock(12_300, now: each(12_301, 12_400))
+  expect clock.ceiling == ceiling(12_300) and clock.last is none
+}
+
+test "a recovered clock needs a higher ceiling, and stays past the old one if the time goes back" {
+  var clock = recovered_clock(12_300, now: 12_400)
+  expect clock.tick(at(12_400)) fails NeedsCeiling { offer: ceiling(13_400) }
+  expect clock.tick(at(9000)) fails NeedsCeiling { offer: ceiling(13_301) }
+  expect clock.offer(at(9000)) == ceiling(13_301)
+
+  clock.confirm(ceiling(13_400))
+  expect clock.receive(stamp(9501, 0, "peer"), at(9000)) fails TooFarAhead {
+    ahead: 501us,
+    max_ahead: 500us,
+  }
+
+  expect clock.tick(at(9000)) == stamp(12_301, 0)
+  expect clock.tick(at(9000)) == stamp(12_301, 1)
+}
+
+fn reply_after_recovery(micros: Int, counter: u32) -> Stamp<Text> {
+  var clock = recovered_clock(12_300, now: 12_400)
+  clock.confirm(ceiling(13_400))
+  clock.receive(stamp(micros, counter, "peer"), at(12_000))
+}
+
+test "after a recovery, a peer's counter only matters if it's past the old ceiling" {
+  expect reply_after_recovery(12_300, top) == stamp(12_301, 0)
+  expect reply_after_recovery(12_301, 5) == stamp(12_301, 6)
+  expect reply_after_recovery(12_301, top) fails CounterOverflow { time: at(12_301) }
+}
+
+test "the latest possible ceiling can't be recovered from, but the one before it can" {
+  expect recovered_clock(latest, now: each(-latest, 0, latest)) fails TooSoonToRecover {
+    time: at(latest),
+  }
+
+  var clock = recovered_clock(latest - 1, now: latest)
+  expect clock.offer(at(-latest)) == ceiling(latest)
+  clock.confirm(ceiling(latest))
+  expect clock.tick(at(-latest)) == stamp(latest, 0)
+}
+
+expect "{TooSoonToRecover { time: at(11_000) }}"
+  == "the clock can't recover until the time is past 1970-01-01T00:00:00.011Z"
+
 fn panics(step: fn() -> Duration) -> Bool {
   _ = tasks.isolated(() => step()) catch tasks.StopReport(_) { return true }
   false
 }
 
+fn reserve_after_recovery(node: F64, reserve: Duration) -> Duration {
+  CeilingClock<F64>.recover(node, 0s, reserve, ceiling(0), at(1)).reserve catch _ { -1us }
+}
+
 test "a negative reserve panics, and doesn't start a clock" {
   reserve = each(0s, -1us)
-  if reserve < 0s { sim.allow_panics(1) }
+  if reserve < 0s { sim.allow_panics(2) }
   expect panics(() => new_clock(reserve).reserve) == (reserve < 0s)
+  expect panics(() => reserve_after_recovery(0.5, reserve)) == (reserve < 0s)
   expect (Reserve.of(reserve) is none) == (reserve < 0s)
+}
+
+test "recovering panics if the identifier is a NaN" {
+  sim.allow_panics(1)
+  expect panics(() => reserve_after_recovery(0.0 / 0.0, 0s))
 }
 
 expect "{NeedsCeiling { offer: ceiling(11_000) }}"
