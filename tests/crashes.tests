@@ -1,0 +1,173 @@
+// Tests of a clock under a ceiling with crashes or several tasks, as the package's users see it.
+import hlc { CounterOverflow, HybridClock, Stamp, TooFarAhead }
+import tasks
+import hlc/ceilings { Ceiling, CeilingClock, NeedsCeiling }
+
+const max_ahead = 3us
+const top = 0xffff_ffff
+
+// The ranges are small, so that stamps at the limit and at the ceiling are common.
+type Micros = Int where -4 <= it <= 8
+type ShortReserve = Int where 0 <= it <= 5
+type Counter = u32 where it <= 2 or it >= top - 2
+
+// `save` and `confirm` are separate steps, so that a crash can come between them.
+type Action = tick | hear(Micros, Counter) | ask | save(u8) | confirm(u8) | renew | crash
+
+data Step { now: Micros, action: Action }
+
+type Outcome = issued(Stamp<Int>) | too_far_ahead | overflow | needs(Int)
+
+fn at(micros: Int) -> Moment { Moment.epoch() + micros * 1us }
+
+fn ceiling(micros: Int) -> Ceiling { Ceiling { time: at(micros) } }
+
+// The model keeps all that has happened since the last crash, in microseconds, and searches it.
+data Model {
+  reserve: Int,
+  recovered_from: Int? = none,
+  confirmed: List<Int> = [],
+  stamps: List<Stamp<Int>> = [],
+}
+
+fn Model.time_for(self, causes: [Stamp<Int>], now: Int) -> Int {
+  var times = causes.map(cause => cause.time.micros())
+  if @recovered_from is some(old_ceiling) { times.push(old_ceiling + 1) }
+  max(now, times.max() else now)
+}
+
+fn Model.offer(self, now: Int) -> Int? {
+  time = @time_for(@stamps, now)
+  offer = time + @reserve
+  is_early = @confirmed.any(each => 2 * (each - time) > @reserve)
+  if is_early or @confirmed.any(each => each >= offer) { none } else { offer }
+}
+
+fn Model.outcome(self, peer: Stamp<Int>?, now: Int) -> Outcome {
+  var causes = copy @stamps
+  if peer is some(received) {
+    if received.time > at(now) + max_ahead { return :too_far_ahead }
+    causes.push(received)
+  }
+
+  time = @time_for(causes, now)
+  used = causes.filter(cause => cause.time == at(time)).map(cause => Int(cause.counter))
+  counter = (used.max() else -1) + 1
+  if counter > top { return :overflow }
+  if @confirmed.all(each => each < time) { return :needs(time + @reserve) }
+  :issued(Stamp { time: at(time), counter: u32(counter), node: 0 })
+}
+
+fn actual(edit clock: CeilingClock<Int>, peer: Stamp<Int>?, now: Moment) -> Outcome {
+  stamp = (if peer is some(received) {
+    clock.receive(received, now)
+  } else {
+    clock.tick(now)
+  }) catch e {
+    return match e {
+      TooFarAhead(_) => :too_far_ahead
+      CounterOverflow(_) => :overflow
+      NeedsCeiling(refusal) => :needs(refusal.offer.time.micros())
+    }
+  }
+
+  :issued(stamp)
+}
+
+fn new_clock(reserve: Duration) -> CeilingClock<Int> {
+  CeilingClock<Int>.new(HybridClock<Int>.new(0, max_ahead), reserve)
+}
+
+fn pick_from(times: [Int], pick: u8) -> Int? {
+  if times.is_empty() { none } else { times[Int(pick) % times.size] }
+}
+
+test "a clock matches a model, and never goes back, as times jump and it crashes" (
+  reserve: ShortReserve,
+  steps: List<Step>,
+) {
+  span = reserve * 1us
+  var clock = new_clock(span), model = Model { reserve }
+  var offered = List<Int>(), saved = List<Int>(), used = List<Stamp<Int>>()
+  for index, step in steps {
+    now = index + step.now  // It drifts forwards, so that there can be several recoveries.
+    expect clock.offer(at(now)) == model.offer(now).map(ceiling)
+
+    peer: Stamp<Int>? = match step.action {
+      :tick => none
+      :hear(ahead, counter) => Stamp<Int> { time: at(now + ahead), counter, node: 9 }
+      :ask => {
+        offered.push(model.offer(now) else continue)
+        continue
+      }
+      :save(pick) => {
+        saved.push(pick_from(offered, pick) else continue)
+        continue
+      }
+      :confirm(pick) => {
+        time = pick_from(saved, pick) else continue
+        model.confirmed.push(time)
+        clock.confirm(ceiling(time))
+        continue
+      }
+      :renew => {  // It asks, saves and confirms, and then has an event.
+        if model.offer(now) is some(offer) {
+          saved.push(offer)
+          model.confirmed.push(offer)
+          clock.confirm(ceiling(offer))
+        }
+
+        none
+      }
+      :crash => {
+        greatest = saved.max() else continue
+        clock = CeilingClock<Int>.recover(0, max_ahead, span, ceiling(greatest), at(now)) catch _ {
+          expect now <= greatest
+          continue
+        }
+
+        expect now > greatest
+        model = Model { reserve, recovered_from: greatest, confirmed: [greatest] }
+        continue
+      }
+    }
+
+    outcome = actual(edit clock, peer, at(now))
+    expect outcome == model.outcome(peer, now)
+    if outcome is :needs(offer) { offered.push(offer) }
+    if outcome is :issued(stamp) {
+      if peer is some(received) { used.push(received) }
+      expect used.all(earlier => earlier < stamp)
+      used.push(stamp)
+      model.stamps.push(stamp)
+    }
+  }
+}
+
+shared port Stamps = CeilingClock<Int> { offer, confirm, tick, receive }
+
+// Returns a stamp, and the ceiling that had to be saved for it, if any. Other tasks run meanwhile.
+fn stamp_after_saving(task: Int, peer: Stamp<Int>) -> (Stamp<Int>, Ceiling?) {
+  now = at(task * 10)
+  offer = Stamps.offer(now)
+  _ = tasks.sleep(1ms)  // Nothing cancels it.
+  if offer is some(saved) { Stamps.confirm(saved) }
+  _ = tasks.sleep(0s)
+  (if task < 2 { Stamps.receive(peer, now) } else { Stamps.tick(now) }, offer)
+}
+
+test "tasks that share a clock, and confirm in any order, get different stamps under its ceiling"
+    with Stamps = new_clock(reserve: 8us) {
+  simulate(only: [], () => {
+    peer = Stamp<Int> { time: at(3), counter: 7, node: 9 }
+    results = tasks.map_index(4, task => stamp_after_saving(task, peer))
+    stamps = results.map(((stamp, _)) => stamp)
+    expect Set.of(stamps).size == 4
+    expect stamps[0] > peer and stamps[1] > peer
+
+    expect results.filter_map(((_, saved)) => saved).max() == ceiling(38)
+    expect stamps.all(stamp => stamp.time <= at(38))
+    expect Stamps.tick(at(38)).time == at(38)
+    expect Stamps.tick(at(39)) fails NeedsCeiling { offer: ceiling(47) }
+  })
+}
