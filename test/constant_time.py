@@ -91,13 +91,14 @@ def check(build, build_options):
     else:
         sys.exit(f"in {build}, this script missed the loop in with_a_loop")
 
-    try:
-        length = longest_path(code, symbols["any_step_stet_x_any_step"])
-    except Unbounded as reason:
-        sys.exit(f"in {build}, a step may not take constant time: {reason}")
-    if length is None:
-        sys.exit(f"in {build}, this script found no path that returns")
-    print(f"in {build}, a step runs at most {length} instructions")
+    for step in ["any_step", "any_ceiling_step"]:
+        try:
+            length = longest_path(code, symbols[f"any_step_stet_x_{step}"])
+        except Unbounded as reason:
+            sys.exit(f"in {build}, {step} may not take constant time: {reason}")
+        if length is None:
+            sys.exit(f"in {build}, this script found no path through {step} that returns")
+        print(f"in {build}, {step} runs at most {length} instructions")
 
 
 if (platform.system(), platform.machine()) != ("Linux", "x86_64") or not shutil.which("objdump"):

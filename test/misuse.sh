@@ -11,6 +11,7 @@ trap 'rm -f "$program"' EXIT
 check() {
   cat > "$program" <<END
 import hlc { HybridClock }
+import hlc/ceilings { Ceiling, CeilingClock }
 
 fn main() {
   var clock = HybridClock<Int>.new(1, max_ahead: 1s)
@@ -41,3 +42,21 @@ refused private-field 'clock = HybridClock<Int> { node: 1, max_ahead: 1s, last: 
 refused not-public '_ = clock.issue(todo())'
 
 refused literal-range 'clock = HybridClock<Int>.new(1, max_ahead: -1us)'
+
+# The same goes for a clock under a ceiling, which also uses up the clock that it's made from.
+capped='var capped = CeilingClock<Int>.new(HybridClock<Int>.new(2, max_ahead: 1s), reserve: 1s)'
+check "$capped; capped.confirm(Ceiling { time: Clock.now() })" || { printf '%s\n' "$report"; exit 1; }
+
+refused use-after-move '_ = CeilingClock<Int>.new(clock, reserve: 1s)'
+refused unmet-trait "$capped; var twin = copy capped; _ = twin.tick(Clock.now())"
+refused use-after-move "$capped; var twin = capped; _ = (twin.tick(Clock.now()), capped.last)"
+
+refused private-field "$capped; capped.last = none"
+refused private-field "$capped; capped.ceiling = none"
+refused private-field "$capped; capped.earliest = none"
+refused private-field "$capped; capped.node = 3"
+refused private-field "$capped; capped.max_ahead = 2s"
+refused private-field "$capped; capped.reserve = 2s"
+refused not-public "$capped; _ = capped.issue(todo())"
+
+refused literal-range '_ = CeilingClock<Int>.new(HybridClock<Int>.new(2, 1s), reserve: -1us)'
