@@ -2,7 +2,7 @@
 // proofs, and users can't import it.
 import bytes
 import json
-import ./ceilings { Ceiling }
+import ./ceilings { Ceiling, CeilingClock, NeedsCeiling, Reserve }
 import ./hlc { HybridClock, Limit, Stamp }
 
 // Stamps sort by time, then counter, then node, and tie only if all three are the same.
@@ -217,6 +217,156 @@ pub fn peers_never_jam<Node: Ordered + Copy + Owned>(
   _ = clock.tick(later)
 }
 
+// The rest of the laws are about a clock under a ceiling.
+
+// `saved` is the greatest ceiling on the machine's disk, which is all that survives a crash.
+pub type Machine<Node: Ordered + Copy + Owned> { clock: CeilingClock<Node>, saved: Ceiling? }
+
+// Any ceiling may be saved, whether or not it was offered, and `restart` resumes from the last
+// stamp.
+pub type CeilingAction<Node: Ordered + Copy + Owned> =
+  | tick
+  | receive(Stamp<Node>)
+  | ask
+  | save(Ceiling)
+  | confirm(Ceiling)
+  | crash
+  | restart
+
+pub data CeilingEvent<Node: Ordered + Copy + Owned> { now: Moment, action: CeilingAction<Node> }
+
+pub type Answer<Node: Ordered + Copy + Owned> = issued(Stamp<Node>) | offered(Ceiling) | nothing
+
+// A ceiling is only confirmed once it or a higher one has been saved. A crash that can't be
+// recovered from does nothing, so a machine that's down is one whose next event is another `crash`.
+fn Machine.apply(edit self, event: CeilingEvent<Node>) -> Answer<Node> {
+  claim never panics
+  claim terminates
+
+  match event.action {
+    :tick => return :issued(@clock.tick(event.now) catch e {
+      return if e is NeedsCeiling(refusal) { :offered(refusal.offer) } else { :nothing }
+    })
+    :receive(peer) => return :issued(@clock.receive(peer, event.now) catch e {
+      return if e is NeedsCeiling(refusal) { :offered(refusal.offer) } else { :nothing }
+    })
+    :ask => if @clock.offer(event.now) is some(offer) { return :offered(offer) }
+    :save(ceiling) => @saved = max(ceiling, @saved else ceiling)
+    :confirm(ceiling) => if @saved is some(saved) and ceiling <= saved { @clock.confirm(ceiling) }
+    :crash => if @saved is some(saved) {
+      node = copy @clock.node
+      @clock = CeilingClock<Node>.recover(
+        node, @clock.max_ahead, @clock.reserve, saved, event.now,
+      ) catch _ {
+        return :nothing
+      }
+    }
+    :restart => if @clock.last is some(last) {
+      resumed = HybridClock<Node>.resume(@clock.node, @clock.max_ahead, last)
+      @clock = CeilingClock<Node>.new(resumed, @clock.reserve)
+    }
+  }
+
+  :nothing
+}
+
+// Whether the stamp is out of harm's way: the clock is past it, and so is any recovery.
+spec fn is_behind<Node: Ordered + Copy + Owned>(
+  stamp: Stamp<Node>,
+  machine: Machine<Node>,
+) -> Bool {
+  (machine.saved is some(saved) and stamp.time <= saved.time)
+    and if machine.clock.last is some(last) {
+      stamp <= last
+    } else {
+      machine.clock.earliest is some(earliest) and stamp.time < earliest
+    }
+}
+
+// Wherever a node crashes, and whatever the times and the peers do, each of its stamps is later
+// than all that it has issued or accepted before. Each is returned with the one that it was a reply
+// to.
+pub fn crashes_keep_order<Node: Ordered + Copy + Owned>(
+  take start: HybridClock<Node>,
+  reserve: Reserve,
+  events: [CeilingEvent<Node>],
+) -> List<(Stamp<Node>, Stamp<Node>?)> {
+  claim every i, later in result {
+    every earlier in result[..i] { earlier.0 < later.0 }
+  }
+
+  claim every each in result {
+    each.0.node == old start.node and if each.1 is some(cause) { cause < each.0 }
+  }
+
+  // A stamp from before there was a ceiling is only safe if none is saved below it.
+  spec is_start_safe = old start.last is some(first) and every event in events {
+    if event.action is :save(ceiling) { first.time <= ceiling.time }
+  }
+
+  claim if is_start_safe and old start.last is some(first) {
+    every each in result { first < each.0 }
+  }
+
+  var machine = Machine { clock: CeilingClock<Node>.new(start, reserve), saved: none }
+  var stamps = List<(Stamp<Node>, Stamp<Node>?)>()
+  for event in events {
+    invariant machine.clock.node == old start.node
+    invariant if machine.clock.ceiling is some(confirmed) {
+      machine.saved is some(saved) and confirmed <= saved
+    }
+
+    invariant every each in stamps { is_behind(each.0, machine) }
+    invariant if is_start_safe and old start.last is some(first) {
+      is_behind(first, machine) or (machine.saved is none and machine.clock.last == first)
+    }
+
+    if machine.apply(event) is :issued(stamp) {
+      stamps.push((stamp, if event.action is :receive(peer) { peer } else { none }))
+    }
+  }
+
+  stamps
+}
+
+// However often a node crashes, a stamp is at most the limit ahead of the latest time that it has
+// supplied, which `bound` stands for. An offer is at most a reserve further, so recovery can't wait
+// for longer than that.
+pub fn crashes_add_no_drift<Node: Ordered + Copy + Owned>(
+  node: Node,
+  max_ahead: Limit,
+  reserve: Reserve,
+  before: [CeilingEvent<Node>],
+  event: CeilingEvent<Node>,
+  bound: Moment,
+) -> Answer<Node> {
+  require node == node
+  spec is_latest = event.now <= bound and every each in before { each.now <= bound }
+  spec is_alone = event.action is not :receive(_)
+    and every each in before { each.action is not :receive(_) }
+
+  claim if result is :issued(stamp) { stamp.time >= event.now }
+  claim if is_latest and result is :issued(stamp) { stamp.time - bound <= max_ahead }
+  claim if is_latest and is_alone and result is :issued(stamp) { stamp.time <= bound }
+  claim if is_latest and result is :offered(offer) {
+    offer.time.micros() <= bound.micros() + max_ahead.micros() + reserve.micros()
+  }
+
+  clock = CeilingClock<Node>.new(HybridClock<Node>.new(node, max_ahead), reserve)
+  var machine = Machine { clock, saved: none }
+  for earlier in before {
+    invariant machine.clock.max_ahead == max_ahead and machine.clock.reserve == reserve
+    invariant if is_latest and machine.clock.earliest is some(earliest) { earliest <= bound }
+    invariant if is_latest and machine.clock.last is some(last) {
+      last.time - bound <= max_ahead and if is_alone { last.time <= bound }
+    }
+
+    _ = machine.apply(earlier)
+  }
+
+  machine.apply(event)
+}
+
 // A generic function is proved for the types that it's given, so each law has to be called here.
 fn use_every_law<Node: Ordered + Copy + Owned>(
   stamp: Stamp<Node>,
@@ -233,6 +383,10 @@ fn use_every_law<Node: Ordered + Copy + Owned>(
   _ = stamps_stay_near(max_ahead, stamp.node, [event], event, event.now)
   local_events_fit(stamp.node, max_ahead, [event.now])
   peers_never_jam(edit one, stamp, event.now, event.now)
+
+  crash = CeilingEvent<Node> { now: event.now, action: :crash }
+  _ = crashes_keep_order(other, max_ahead, [crash])
+  _ = crashes_add_no_drift(stamp.node, max_ahead, max_ahead, [crash], crash, event.now)
 }
 
 pub fn with_int_identifiers(stamp: Stamp<Int>, max_ahead: Limit, event: Event<Int>) {

@@ -52,3 +52,44 @@ test "the law about jamming receives the peer's stamp, and then ticks" {
   peers_never_jam(edit clock, peer, at(0), at(101))
   expect clock.last == stamp(101, 0, 1)
 }
+
+fn ceiling(ms: Int) -> Ceiling { Ceiling { time: at(ms) } }
+
+fn step(ms: Int, action: CeilingAction<Int>) -> CeilingEvent<Int> {
+  CeilingEvent { now: at(ms), action }
+}
+
+const crashes: List<CeilingEvent<Int>> = [
+  step(10, :confirm(ceiling(60))),  // It hasn't been saved.
+  step(10, :tick),
+  step(10, :save(ceiling(60))),
+  step(10, :confirm(ceiling(60))),
+  step(10, :tick),
+  step(10, :receive(stamp(50, 7, 9))),
+  step(10, :restart),
+  step(10, :tick),  // The restart lost the confirmation.
+  step(10, :save(ceiling(70))),
+  step(10, :save(ceiling(65))),
+  step(80, :crash),
+  step(80, :save(ceiling(90))),
+  step(80, :confirm(ceiling(90))),
+  step(0, :tick),
+]
+
+fn recovered(counter: u32) -> Stamp<Int> { Stamp { time: at(70) + 1us, counter, node: 1 } }
+
+test "the law about crashes is given every stamp of a history, with its cause" {
+  expect crashes_keep_order(new_clock(1), 200ms, crashes)
+    == [(stamp(10, 0, 1), none), (stamp(50, 8, 1), stamp(50, 7, 9)), (recovered(0), none)]
+}
+
+fn answer_after_crashes(event: CeilingEvent<Int>) -> Answer<Int> {
+  crashes_add_no_drift(1, max_ahead: 100ms, reserve: 200ms, crashes, event, bound: at(95))
+}
+
+test "the law about drift is given the stamp or the offer that follows a history" {
+  expect answer_after_crashes(step(0, :tick)) == :issued(recovered(1))
+  expect answer_after_crashes(step(80, :ask)) == :offered(ceiling(280))
+  expect answer_after_crashes(step(95, :tick)) == :offered(ceiling(295))
+  expect answer_after_crashes(step(95, :receive(stamp(195, 0, 9)))) == :offered(ceiling(395))
+}
