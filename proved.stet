@@ -367,6 +367,86 @@ pub fn crashes_add_no_drift<Node: Ordered + Copy + Owned>(
   machine.apply(event)
 }
 
+// Makes a local event, or else receives the peer's stamp.
+fn stamp_under_ceiling<Node: Ordered + Copy + Owned>(
+  edit clock: CeilingClock<Node>,
+  peer: Stamp<Node>?,
+  now: Moment,
+) -> Stamp<Node> {
+  if peer is some(received) { clock.receive(received, now) } else { clock.tick(now) }
+}
+
+// A ceiling changes no stamp: it lets through just those of a plain clock that don't pass it.
+pub fn ceilings_change_no_stamp<Node: Ordered + Copy + Owned>(
+  edit plain: HybridClock<Node>,
+  edit clock: CeilingClock<Node>,
+  peer: Stamp<Node>?,
+  now: Moment,
+) -> (Stamp<Node>?, Stamp<Node>?) {
+  spec are_alike = old (plain.node == clock.node
+    and plain.max_ahead == clock.max_ahead
+    and plain.last == clock.last
+    and clock.earliest is none)
+  spec is_covered =
+    result.0 is some(stamp) and old clock.ceiling is some(ceiling) and stamp.time <= ceiling.time
+
+  claim if are_alike {
+    if is_covered { result.1 == result.0 } else { result.1 is none }
+  }
+
+  action: Action<Node> = if peer is some(received) { :receive(received) } else { :tick }
+  today = apply(edit plain, Event { now, action })
+  (today, some(stamp_under_ceiling(edit clock, peer, now) catch _ { return (today, none) }))
+}
+
+// Once the offer in a refusal is confirmed, the same call succeeds.
+pub fn offers_are_enough<Node: Ordered + Copy + Owned>(
+  edit clock: CeilingClock<Node>,
+  peer: Stamp<Node>?,
+  now: Moment,
+) {
+  claim succeeds
+
+  _ = stamp_under_ceiling(edit clock, peer, now) catch e {
+    NeedsCeiling(refusal) = e else return
+    clock.confirm(refusal.offer)
+    _ = stamp_under_ceiling(edit clock, peer, now)
+    return
+  }
+}
+
+// A node that has just asked, and confirmed any offer, has a ceiling that's high enough for a local
+// event. It's high enough for any peer too, if the reserve is at least twice the limit.
+pub fn asking_is_enough<Node: Ordered + Copy + Owned>(
+  edit clock: CeilingClock<Node>,
+  peer: Stamp<Node>?,
+  now: Moment,
+) -> Stamp<Node> {
+  claim if peer is none or clock.reserve.micros() >= 2 * clock.max_ahead.micros() {
+    never (fails NeedsCeiling)
+  }
+
+  if clock.offer(now) is some(offer) { clock.confirm(offer) }
+  stamp_under_ceiling(edit clock, peer, now)
+}
+
+// Every offer is above the confirmed ceiling, and no earlier than the last stamp. So a node that
+// confirms each save before it makes another can write over the one before.
+pub fn offers_only_rise<Node: Ordered + Copy + Owned>(
+  edit machine: Machine<Node>,
+  event: CeilingEvent<Node>,
+) -> Answer<Node> {
+  claim if result is :offered(offer) and machine.clock.ceiling is some(confirmed) {
+    offer > confirmed
+  }
+
+  claim if result is :offered(offer) and machine.clock.last is some(last) {
+    offer.time >= last.time
+  }
+
+  machine.apply(event)
+}
+
 // A generic function is proved for the types that it's given, so each law has to be called here.
 fn use_every_law<Node: Ordered + Copy + Owned>(
   stamp: Stamp<Node>,
@@ -387,6 +467,16 @@ fn use_every_law<Node: Ordered + Copy + Owned>(
   crash = CeilingEvent<Node> { now: event.now, action: :crash }
   _ = crashes_keep_order(other, max_ahead, [crash])
   _ = crashes_add_no_drift(stamp.node, max_ahead, max_ahead, [crash], crash, event.now)
+
+  var machine = Machine {
+    clock: CeilingClock<Node>.new(HybridClock<Node>.new(stamp.node, max_ahead), max_ahead),
+    saved: none,
+  }
+
+  _ = ceilings_change_no_stamp(edit one, edit machine.clock, stamp, event.now)
+  offers_are_enough(edit machine.clock, stamp, event.now)
+  _ = asking_is_enough(edit machine.clock, stamp, event.now)
+  _ = offers_only_rise(edit machine, crash)
 }
 
 pub fn with_int_identifiers(stamp: Stamp<Int>, max_ahead: Limit, event: Event<Int>) {
@@ -431,4 +521,13 @@ pub fn any_step(node: Int, max_ahead: Limit, saved: Stamp<Int>?, event: Event<In
   }
 
   apply(edit clock, event)
+}
+
+// Nor does any call under a ceiling.
+pub fn any_ceiling_step(edit machine: Machine<Int>, event: CeilingEvent<Int>) -> Answer<Int> {
+  claim terminates
+  claim never allocates
+  claim never panics
+
+  machine.apply(event)
 }

@@ -93,3 +93,26 @@ test "the law about drift is given the stamp or the offer that follows a history
   expect answer_after_crashes(step(95, :tick)) == :offered(ceiling(295))
   expect answer_after_crashes(step(95, :receive(stamp(195, 0, 9)))) == :offered(ceiling(395))
 }
+
+fn clock_under(ms: Int) -> CeilingClock<Int> {
+  var clock = CeilingClock<Int>.new(new_clock(1), reserve: 200ms)
+  clock.confirm(ceiling(ms))
+  clock
+}
+
+test "the law that compares the two clocks makes its call on both" {
+  var plain = new_clock(1), clock = clock_under(60)
+  expect ceilings_change_no_stamp(edit plain, edit clock, stamp(50, 7, 9), at(10))
+    == (stamp(50, 8, 1), stamp(50, 8, 1))
+  expect ceilings_change_no_stamp(edit plain, edit clock, none, at(61)) == (stamp(61, 0, 1), none)
+}
+
+test "the laws about offers get one, and make their calls" {
+  var clock = clock_under(60)
+  offers_are_enough(edit clock, stamp(70, 7, 9), at(10))
+  expect clock.last == stamp(70, 8, 1) and clock.ceiling == ceiling(270)
+  expect asking_is_enough(edit clock, none, at(170)) == stamp(170, 0, 1)
+
+  var machine = Machine { clock, saved: none }
+  expect offers_only_rise(edit machine, step(270, :ask)) == :offered(ceiling(470))
+}
