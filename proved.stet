@@ -270,7 +270,7 @@ fn Machine.apply(edit self, event: CeilingEvent<Node>) -> Answer<Node> {
   :nothing
 }
 
-// Whether the stamp is out of harm's way: the clock is past it, and so is any recovery.
+// Whether the clock's next stamp has to be later than this one, even if there's a crash first.
 spec fn is_behind<Node: Ordered + Copy + Owned>(
   stamp: Stamp<Node>,
   machine: Machine<Node>,
@@ -284,19 +284,20 @@ spec fn is_behind<Node: Ordered + Copy + Owned>(
 }
 
 // Wherever a node crashes, and whatever the times and the peers do, each of its stamps is later
-// than all that it has issued or accepted before. Each is returned with the one that it was a reply
-// to.
+// than all that it has issued or accepted before. Each is returned with any that it accepted.
 pub fn crashes_keep_order<Node: Ordered + Copy + Owned>(
   take start: HybridClock<Node>,
   reserve: Reserve,
   events: [CeilingEvent<Node>],
 ) -> List<(Stamp<Node>, Stamp<Node>?)> {
   claim every i, later in result {
-    every earlier in result[..i] { earlier.0 < later.0 }
+    every earlier in result[..i] {
+      earlier.0 < later.0 and if earlier.1 is some(accepted) { accepted < later.0 }
+    }
   }
 
   claim every each in result {
-    each.0.node == old start.node and if each.1 is some(cause) { cause < each.0 }
+    each.0.node == old start.node and if each.1 is some(accepted) { accepted < each.0 }
   }
 
   // A stamp from before there was a ceiling is only safe if none is saved below it.
