@@ -45,7 +45,8 @@ or bytes, and it's a panic to build such a stamp or to start a clock with one.
 - **Give each node its own identifier, and one clock.** A clock can't be copied. Tasks can share one
   through a port, as in `shared port Stamps = HybridClock<Int> { tick, receive }`.
 - **Save a stamp before you use it,** or the last of a batch, and resume from the greatest one that this
-  node has issued or accepted. Resuming from an older stamp can repeat those that came after it.
+  node has issued or accepted. Resuming from an older stamp can repeat those that came after it. To
+  save far less often, use a ceiling, as below.
 - **`resume` doesn't apply the limit.** So pass a stamp that this node hasn't accepted, such as the
   greatest in a log that several nodes write to, to `receive`. Otherwise one peer's wrong time becomes
   yours, and the others refuse you too.
@@ -59,11 +60,107 @@ or bytes, and it's a panic to build such a stamp or to start a clock with one.
   your time passes that stamp's, which is at most `max_ahead` ahead. It can keep that up by sending
   more.
 
+## Surviving a crash without saving every stamp
+A *ceiling* is a time that your stamps won't pass. A `CeilingClock` offers you one now and then, a
+*reserve* ahead of its stamps. You save it and confirm it, and after a crash you recover from it.
+
+```stet
+import io
+import json
+import local/hlc { HybridClock, Stamp }
+import local/hlc/ceilings { Ceiling, CeilingClock, NeedsCeiling }
+import tasks
+
+const max_ahead = 250ms
+const reserve = 1s
+const file: Path = "oslo.ceiling"
+
+fn start() -> CeilingClock<Text> {
+  contents = io.read(file) catch e {
+    if e.reason is not :missing { fail e }
+    // No ceiling was ever saved, so no stamp was ever issued.
+    return CeilingClock<Text>.new(HybridClock<Text>.new("oslo", max_ahead), reserve)
+  }
+
+  saved = json.decode<Ceiling>(contents)
+  loop {
+    return CeilingClock<Text>.recover("oslo", max_ahead, reserve, saved, Clock.now()) catch e {
+      Log.line("waiting: {e}")
+      if tasks.sleep(reserve / 2) is not :woke { fail e }
+      continue
+    }
+  }
+}
+
+fn raise(edit clock: CeilingClock<Text>, offer: Ceiling) {
+  io.save(file, json.encode(offer))  // It's on the disk when this returns.
+  clock.confirm(offer)
+}
+
+fn stamp(edit clock: CeilingClock<Text>) -> Stamp<Text> {
+  now = Clock.now()
+  if clock.offer(now) is some(offer) { raise(edit clock, offer) }
+  clock.tick(now)
+}
+
+fn receive(edit clock: CeilingClock<Text>, peer: Stamp<Text>) -> Stamp<Text> {
+  now = Clock.now()
+  clock.receive(peer, now) catch NeedsCeiling(refusal) {
+    raise(edit clock, refusal.offer)
+    clock.receive(peer, now)
+  }
+}
+
+fn main() {
+  var clock = start()
+  sent = stamp(edit clock)
+  before = receive(edit clock, Stamp { time: Clock.now() + 200ms, counter: 0, node: "lima" })
+
+  clock = start()  // A crash: all that's left is the file.
+  after = stamp(edit clock)
+  Console.print("{sent < before < after}")  // true
+}
+```
+
+| Call | What it does |
+|-|-|
+| `CeilingClock<Node>.new(clock, reserve)` | Takes over a new or resumed `HybridClock`. It issues nothing until a ceiling is confirmed. |
+| `CeilingClock<Node>.recover(node, max_ahead, reserve, saved, now)` | Starts a clock whose stamps are all past the ceiling `saved`. It fails with `TooSoonToRecover` until `now` is past that too. |
+| `clock.offer(now)` | Returns a ceiling to save if none is confirmed, or if at most half the reserve is left and it would raise the clock's. It changes nothing. |
+| `clock.confirm(ceiling)` | Allows stamps up to and including that time. One that's no higher than the clock's changes nothing. |
+| `clock.tick(now)`, `clock.receive(peer, now)` | As above, but they may also fail with `NeedsCeiling`. Save and confirm its `offer`, and the same call succeeds. |
+| `clock.last`, `clock.ceiling` | The last stamp and the highest confirmed ceiling, if there are any. A recovered clock starts with no last stamp. |
+
+A `Ceiling` has a `time`, is ordered by it, and can be written as JSON or bytes.
+
+- **Choosing a reserve.** A longer one means fewer saves, about two in each reserve, but a longer wait
+  after a crash. For no call to be refused while you save in the background, half of it has to cover
+  `max_ahead`, your slowest save and the time between two asks. So with a limit of 500 ms, saves of up
+  to 100 ms and an ask every 400 ms, choose 2 s. A shorter reserve is just as safe. It can't be negative.
+- **How long recovery can wait.** Your time has to pass the saved ceiling. That's at most the reserve
+  plus `max_ahead` after the crash, and the time that you were down counts towards it. It's longer by as
+  much as your time has gone back, or as a stamp that you resumed from was beyond the limit. Asking
+  trusts your time too, so if you save an offer that's a year ahead, you wait a year.
+- **If your time was lost in the crash,** and starts again from 1970, say, recovery is refused until the
+  time has been set. Keep trying, and don't fall back on a new clock, which could repeat stamps. If the
+  time goes back after you've recovered, your stamps stay past the old ceiling, but you refuse peers
+  that are more than `max_ahead` ahead of that wrong time.
+- **Confirm only what's safely saved, and recover from the greatest ceiling that you saved,** whether or
+  not you confirmed it. Always use `recover` for that: a new clock that's given the old ceiling by
+  `confirm` can repeat stamps.
+- **Have one task do the saving.** Tasks can share the clock, as in
+  `shared port Stamps = CeilingClock<Int> { offer, confirm, tick, receive }`. But if two save to one
+  file, the lower ceiling can land last, and so can an offer from a refusal that was kept for a while.
+  The saver should skip any offer that's no higher than the one that it last saved.
+- **To move a running node to a ceiling,** pass its resumed clock to `CeilingClock.new`. Until you've saved
+  one of that clock's offers, keep your saved stamp, and restart from that. An older ceiling says nothing
+  about stamps that were issued without one.
+
 ## What's proved
 The proofs are for Int, F64 and Text identifiers, and for one record, which has a Text and a number.
 Other types run the same code, but aren't proved here. The proofs assume that memory doesn't run out.
 
-Of every call of `tick` and `receive` (hlc.stet):
+Of every call of a `HybridClock`'s `tick` and `receive` (hlc.stet):
 - A new stamp has the clock's node, and is later than the last stamp and the one received.
 - Its time is the latest of their times and the supplied time. Its counter is one more than the
   highest that they have at that time, or 0 if neither has that time.
@@ -89,23 +186,50 @@ Also in proved.stet:
 - Whatever stamp you've just received, `tick` succeeds once your time has moved on by more than
   `max_ahead`, unless the clock had already reached that time. A peer can send another, though.
 - A stamp with an Int or Text identifier is read back exactly from the JSON or bytes that this version
-  wrote.
+  wrote. So is a ceiling.
+
+Of every call under a ceiling (ceilings.stet and proved.stet):
+- `tick` and `receive` give the same stamps as a plain clock, exactly when the confirmed ceiling covers
+  them. After a recovery, a time that isn't past the recovered ceiling counts as a microsecond past it,
+  except in measuring the limit.
+- A distant peer is reported first, then an overflow, and then the ceiling. The failure has the right
+  times, and the clock is unchanged. Once a refusal's offer is confirmed, the same call succeeds.
+- `offer` returns a ceiling exactly when a save is due. Every offer is the stamp's time plus the reserve,
+  or else the latest possible time, and is above the confirmed ceiling. Only `confirm` changes a
+  clock's ceiling, and it never lowers it.
+- If you ask and confirm any offer, a local event at that time isn't refused for the ceiling. Nor is a
+  peer's stamp, if the reserve is at least twice the limit.
+- Recovery is refused exactly when the time isn't past the ceiling, and names the ceiling's time.
+
+Of any series of events, saves, confirmations, restarts and crashes under a ceiling (proved.stet):
+- Each of a node's stamps is later than all that it has issued or accepted in that series, whatever
+  times are supplied. It's later than the stamp that the node first resumed from too, unless you save a
+  ceiling below that stamp's time, which the clock never offers.
+- For a node that began with a new clock, a stamp is at most `max_ahead` ahead of the latest time that it
+  has supplied, and isn't ahead of that at all if it has received nothing. An offer is at most
+  `max_ahead` plus the reserve ahead of it. A stamp is never behind the supplied time.
+- Each call ends, and none panics. With Int identifiers, none allocates.
+
+A crash there keeps the identifier, the limit and the reserve. Saving a ceiling before you confirm it,
+and recovering from the greatest, are up to you.
 
 ## What's only tested
-- **Constant time.** test/constant_time.py follows every path through the machine code of `new`,
-  `resume`, `tick` and `receive`, and fails at a loop or a recursion. It covers all inputs, but only Int
-  identifiers on Linux for x86-64, and it's skipped elsewhere or without objdump. An identifier such as
-  a Text adds the cost of copying it.
+- **Constant time.** test/constant_time.py follows every path through the machine code of each call of
+  both clocks, and fails at a loop or a recursion. It covers all inputs, but only Int identifiers on
+  Linux for x86-64, and it's skipped elsewhere or without objdump. An identifier such as a Text adds the
+  cost of copying it.
 - **That a clock can't be copied,** or have its fields set. The compiler enforces that, and
   test/misuse.sh checks that it refuses programs that try.
-- **That saved stamps stay readable.** hlc.tests holds the exact bytes and JSON of three stamps, one for
-  each of Int, Text and a record. It also tries some that are cut short or out of range.
+- **That saved stamps and ceilings stay readable.** hlc.tests holds the exact bytes and JSON of three
+  stamps, one for each of Int, Text and a record. It also tries some that are cut short or out of range.
+  ceilings.tests holds those of three ceilings.
 - **That an identifier with a NaN is refused.** It's checked at run time, and the proofs rely on that.
 - **Sharing a clock between tasks,** and how stamps and failures are printed.
 
-Three clocks that exchange stamps and restart are also compared with a model (tests/network.tests).
+Three clocks that exchange stamps and restart are also compared with a model (tests/network.tests),
+and so is one that crashes under a ceiling (tests/crashes.tests). test/readme.sh runs the examples above.
 
-A negative limit is checked at run time, by a panic, so make one that comes from outside with
-`Limit.of(duration)`, which returns none.
+A negative limit or reserve is checked at run time, by a panic, so make one that comes from outside with
+`Limit.of(duration)` or `Reserve.of(duration)`, which return none.
 
 To run all of this, use `stet prove --thorough` and `stet test --thorough --scripts`.
