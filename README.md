@@ -131,7 +131,8 @@ fn main() {
 | `clock.tick(now)`, `clock.receive(peer, now)` | As above, but they may also fail with `NeedsCeiling`. Save and confirm its `offer`, and the same call succeeds. |
 | `clock.last`, `clock.ceiling` | The last stamp and the highest confirmed ceiling, if there are any. A recovered clock starts with no last stamp. |
 
-A `Ceiling` has a `time`, is ordered by it, and can be written as JSON or bytes.
+A `Ceiling` has a `time`, is ordered by it, and can be written as JSON or bytes. If your program
+limits the files that it may use, `stet needs src/main.stet --fix` allows the example's.
 
 - **Choosing a reserve.** A longer one means fewer saves, about two in each reserve, but a longer wait
   after a crash. For no call to be refused while you save in the background, half of it has to cover
