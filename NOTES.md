@@ -1,10 +1,7 @@
 # Notes
 
 ## Open questions about the spec
-- **Does rule 10 cover the stamps from before my clock ran under a ceiling?** Only once I've saved one
-  of that clock's offers, since `recover` is given nothing but a ceiling. An older ceiling, or one that
-  I made up, may be below the stamp that I resumed from. So until that first save, I have to restart
-  from my saved stamp, as README.md says.
+None.
 
 ## Rules that must always hold
 1. Each of my node's stamps is later than its last, even if my time jumps backwards or I resume from
@@ -22,6 +19,8 @@
 9. A stamp or a ceiling that I've saved as bytes or JSON is read as the same one by every later version.
 10. Wherever I crash, even between saving and confirming, once I recover from the greatest ceiling that
     I saved, every new stamp is later than all that I issued or accepted before, whatever times I supply.
+    That covers the stamps from before my clock ran under a ceiling only once I've saved one of that
+    clock's offers. Until then, I restart from my saved stamp.
 11. Under a ceiling, I get the same stamps as without one, up to and including the ceiling's time, and
     none until I've confirmed one. A call that needs a later time is refused with an offer, and succeeds
     once I confirm that.
