@@ -1,7 +1,11 @@
 # Notes
 
 ## Open questions about the spec
-None.
+- **May a full counter move a stamp a microsecond beyond my limit?** I asked for every full counter to
+  move on, but rule 4 and SPEC.md keep stamps within the limit, so for now they win. A full counter
+  that's exactly my limit ahead is still refused as an overflow, until my time moves on by a
+  microsecond. With a limit of 500, at 10,000, that's 10,500#4,294,967,295. To have a stamp there too,
+  I'd have to allow rule 4 that microsecond, and peers with my time and limit would refuse the stamp.
 
 ## Rules that must always hold
 1. Each of my node's stamps is later than its last, even if my time jumps backwards or I resume from
@@ -10,9 +14,9 @@ None.
 3. A new stamp is never behind the time that I supplied.
 4. A new stamp is at most my limit ahead of the time that I supplied, unless that has gone backwards
    or I've resumed from a stamp that's further ahead.
-5. I'm refused a stamp only for a peer beyond my limit, a counter that would overflow or, under a
-   ceiling, a time that no confirmed ceiling covers. The first of those that applies is reported, and
-   my clock is unchanged.
+5. I'm refused a stamp only for a peer beyond my limit, a full counter that can't move on (rule 13) or,
+   under a ceiling, a time that no confirmed ceiling covers. The first of those that applies is
+   reported, and my clock is unchanged.
 6. Nodes with different identifiers never issue the same stamp, and all agree on the order of stamps.
 7. Every step takes constant time, and no time, stamp or ceiling can crash it.
 8. I can't copy a clock, or change it except by its methods.
@@ -26,12 +30,20 @@ None.
     once I confirm that.
 12. Recovery is refused until my time is past the ceiling, so even repeated crashes can't push my stamps
     ahead of my time.
+13. A stamp whose counter would overflow, whether mine or the peer's, moves on to the next microsecond
+    with counter 0, so it's later than my last one and than the one that I received. It can't move on
+    from exactly my limit ahead (rule 4), or from the latest possible time (rules 1 and 2).
+14. Moving on changes no other stamp: a call whose counter doesn't overflow gets the one that it always
+    did from that state of my clock.
 
 ## Other rules
 - The limit is measured from the time that I supply alone, even after a recovery. So if my time jumps
   back by more than the limit, I refuse healthy peers until it recovers.
 - Resuming from a stamp doesn't apply the limit.
 - A nearly full counter is no reason to refuse a peer.
+- If my clock is already beyond the limit, because my time went back or I resumed from further ahead,
+  a full counter moves on. One that's exactly at the limit is refused even then, since my clock doesn't
+  remember the times that I supplied.
 - My own time is trusted, however far it jumps.
 - An identifier that holds a NaN is refused, even in a stamp that an earlier version saved.
 - A reserve can't be negative.
@@ -40,7 +52,8 @@ None.
 - Asking whether a save is due never changes my clock. I get the offer for a local event, unless a
   ceiling is confirmed and either more than half the reserve is left between that event's time and the
   ceiling, or the offer wouldn't raise it.
-- If a local event would overflow the counter, asking goes by the time at which the counter ran out.
+- With a full counter, an offer goes by the time that the stamp would move on to. If it can't move on,
+  asking goes by the time at which the counter ran out.
 - Confirming a ceiling that's no higher than my clock's changes nothing.
 - A recovered clock has the ceiling that I gave it and no last stamp. Its stamps are at least a
   microsecond past that ceiling, with counters that start from 0 as usual.
