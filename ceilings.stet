@@ -138,7 +138,7 @@ pub fn CeilingClock.tick(edit self, now: Moment) -> Stamp<Node>
     result.time == time and result.counter == first_free(old @last, time)
   }
 
-  @issue(hlc.reading_for_tick(@last, @past_recovery(now)))
+  @issue(hlc.reading_for_tick(@last, @past_recovery(now), limit_time: now + @max_ahead))
 }
 
 // Accepts a peer's stamp, as `HybridClock.receive` does, if the ceiling covers the one to return.
@@ -170,7 +170,7 @@ pub fn CeilingClock.receive(edit self, peer: Stamp<Node>, now: Moment) -> Stamp<
   }
 
   hlc.check_distance(peer.time, now, @max_ahead)
-  @issue(hlc.reading_for_receive(@last, peer, @past_recovery(now)))
+  @issue(hlc.reading_for_receive(@last, peer, @past_recovery(now), limit_time: now + @max_ahead))
 }
 
 fn CeilingClock.issue(edit self, reading: Reading) -> Stamp<Node> {

@@ -65,7 +65,8 @@ test "a distant peer and an overflow are reported ahead of the ceiling" {
 
 test "a local event's overflow is reported even with no ceiling confirmed" {
   var clock = resumed_clock(stamp(50_000, top))
-  expect clock.tick(at(10_000)) fails CounterOverflow { time: at(50_000) }
+  expect clock.tick(at(49_500)) fails CounterOverflow { time: at(50_000) }
+  expect clock.tick(at(10_000)) fails NeedsCeiling { offer: ceiling(51_001) }
   expect clock.tick(at(50_001)) fails NeedsCeiling { offer: ceiling(51_001) }
 }
 
@@ -179,7 +180,8 @@ fn reply_after_recovery(micros: Int, counter: u32) -> Stamp<Text> {
 test "after a recovery, a peer's counter only matters if it's past the old ceiling" {
   expect reply_after_recovery(12_300, top) == stamp(12_301, 0)
   expect reply_after_recovery(12_301, 5) == stamp(12_301, 6)
-  expect reply_after_recovery(12_301, top) fails CounterOverflow { time: at(12_301) }
+  expect reply_after_recovery(12_301, top) == stamp(12_302, 0)
+  expect reply_after_recovery(12_500, top) fails CounterOverflow { time: at(12_500) }
 }
 
 test "the latest possible ceiling can't be recovered from, but the one before it can" {

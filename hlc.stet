@@ -36,7 +36,8 @@ TooFarAhead is Shown {
   }
 }
 
-// A stamp was refused because the counter has run out at `time`. A later supplied time restarts it.
+// A stamp was refused because the counter has run out at `time`, and can't move on to the next
+// microsecond. That's because `time` is exactly the limit ahead, or is the latest possible time.
 pub data CounterOverflow { time: Moment }
 
 CounterOverflow is Shown {
@@ -78,7 +79,8 @@ pub fn HybridClock.resume(
   HybridClock { node, max_ahead, last: saved }
 }
 
-// Returns a stamp for a local event, such as a write or the sending of a message.
+// Returns a stamp for a local event, such as a write or the sending of a message. Here and in
+// `receive`, a stamp whose counter would overflow moves on to the next microsecond, if it can.
 pub fn HybridClock.tick(edit self, now: Moment) -> Stamp<Node> fails CounterOverflow {
   spec time = time_reached(old @last, now)
 
@@ -94,7 +96,7 @@ pub fn HybridClock.tick(edit self, now: Moment) -> Stamp<Node> fails CounterOver
     result.time == time and result.counter == first_free(old @last, time)
   }
 
-  @issue(reading_for_tick(@last, now))
+  @issue(reading_for_tick(@last, now, limit_time: now + @max_ahead))
 }
 
 // Accepts a peer's stamp, and returns a later one for the event of receiving it. A stamp from the
@@ -123,7 +125,7 @@ pub fn HybridClock.receive(edit self, peer: Stamp<Node>, now: Moment) -> Stamp<N
   }
 
   check_distance(peer.time, now, @max_ahead)
-  @issue(reading_for_receive(@last, peer, now))
+  @issue(reading_for_receive(@last, peer, now, limit_time: now + @max_ahead))
 }
 
 fn HybridClock.issue(edit self, reading: Reading) -> Stamp<Node> {
@@ -142,17 +144,19 @@ internal fn check_distance(peer_time: Moment, now: Moment, max_ahead: Limit) {
 internal fn reading_for_tick<Node: Ordered + Copy + Owned>(
   last: Stamp<Node>?,
   now: Moment,
+  limit_time: Moment,
 ) -> Reading {
-  if last is some(own) { own.reading().next(now) } else { Reading.first(now) }
+  if last is some(own) { own.reading().next(now, limit_time) } else { Reading.first(now) }
 }
 
 internal fn reading_for_receive<Node: Ordered + Copy + Owned>(
   last: Stamp<Node>?,
   peer: Stamp<Node>,
   now: Moment,
+  limit_time: Moment,
 ) -> Reading {
   latest = if last is some(own) { max(own.reading(), peer.reading()) } else { peer.reading() }
-  latest.next(now)
+  latest.next(now, limit_time)
 }
 
 // A stamp without its node. A new stamp always has a later reading than its causes, so that it
@@ -165,12 +169,19 @@ fn Stamp.reading(self) -> Reading { Reading { time: @time, counter: @counter } }
 
 fn Reading.first(time: Moment) -> Reading { Reading { time, counter: 0 } }
 
-// Returns the earliest reading that's later than this one and isn't behind `now`. A full counter
-// doesn't carry into the time, since that could put a stamp beyond the limit.
-fn Reading.next(self, now: Moment) -> Reading {
+// Returns the earliest reading that's later than this one and isn't behind `now`.
+fn Reading.next(self, now: Moment, limit_time: Moment) -> Reading {
   if now > @time { return Reading.first(now) }
-  counter = @counter.checked_add(1) else fail CounterOverflow { time: @time }
+  counter = @counter.checked_add(1) else return @move_on(limit_time)
   Reading { time: @time, counter }
+}
+
+// `limit_time` is the supplied time plus the limit, and moving on mustn't cross it. A clock that's
+// already beyond it may move on, since only its own time going back, or resuming, can put it there.
+fn Reading.move_on(self, limit_time: Moment) -> Reading {
+  later = @time + 1us  // This stops at the latest possible time.
+  if @time == limit_time or later == @time { fail CounterOverflow { time: @time } }
+  Reading.first(later)
 }
 
 // The clocks' claims are written in terms of these definitions, which are never compiled.

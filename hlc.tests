@@ -76,12 +76,21 @@ test "the first stamp has the supplied time, even before 1970" {
   expect clock.tick(at(-7)) == stamp(-7, 0, "me")
 }
 
-test "a full counter refuses events until the time moves on" {
+// The first stamp in the microsecond after this time.
+fn moved_on(ms: Int) -> Stamp<Text> { Stamp { time: at(ms) + 1us, counter: 0, node: "me" } }
+
+test "an event with a full counter moves on a microsecond" {
   var clock = clock_at(10, top - 1)
   expect clock.tick(at(10)) == stamp(10, top, "me")
-  expect clock.tick(at(each(9, 10))) fails CounterOverflow { time: at(10) }
-  expect clock.last == stamp(10, top, "me")
-  expect clock.tick(at(10) + 1us) == Stamp<Text> { time: at(10) + 1us, counter: 0, node: "me" }
+  expect clock.tick(at(each(9, 10))) == moved_on(10)
+  expect clock.last == moved_on(10)
+}
+
+test "a full counter that's exactly at the limit refuses events until the time moves on" {
+  var clock = clock_at(110, top)
+  expect clock.tick(at(10)) fails CounterOverflow { time: at(110) }
+  expect clock.last == stamp(110, top, "me")
+  expect clock.tick(at(each(10, 110)) + 1us) == moved_on(110)
 }
 
 // Generated counters seldom land where a narrower integer would run out.
@@ -156,16 +165,15 @@ test "the limit is measured from the supplied time after that jumps backwards" {
   expect clock.receive(stamp(100, 0, "peer"), at(0)) == stamp(9000, 1, "me")
 }
 
-test "a full counter is refused only if the new stamp would have its time" {
+test "a full counter only matters if the new stamp would have its time" {
   var clock = clock_at(50, 5)
-  expect clock.receive(stamp(60, top, "peer"), at(60)) fails CounterOverflow { time: at(60) }
+  expect clock_at(50, 5).receive(stamp(60, top, "peer"), at(60)) == moved_on(60)
   expect clock.receive(stamp(900, top, "peer"), at(60)) fails TooFarAhead { .. }
   expect clock.receive(stamp(49, top, "peer"), at(40)) == stamp(50, 6, "me")
   expect clock.receive(stamp(60, top, "peer"), at(61)) == stamp(61, 0, "me")
 
-  var full = clock_at(50, top)
-  expect full.receive(stamp(50, 0, "peer"), at(40)) fails CounterOverflow { time: at(50) }
-  expect full.receive(stamp(51, 0, "peer"), at(40)) == stamp(51, 1, "me")
+  expect clock_at(50, top).receive(stamp(50, 0, "peer"), at(40)) == moved_on(50)
+  expect clock_at(50, top).receive(stamp(51, 0, "peer"), at(40)) == stamp(51, 1, "me")
 }
 
 test "the first and last of all times are compared exactly" {

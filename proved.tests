@@ -48,7 +48,7 @@ test "the law about the limit is given the stamp that follows a history" {
 test "the law about jamming receives the peer's stamp, and then ticks" {
   var clock = new_clock(1)
   peer = stamp(100, top - 1, 9)
-  expect peers_never_jam(edit clock, peer, at(0), at(100)) fails CounterOverflow { time: at(100) }
+  expect peers_never_jam(edit clock, peer, at(0), at(0)) fails CounterOverflow { time: at(100) }
   peers_never_jam(edit clock, peer, at(0), at(101))
   expect clock.last == stamp(101, 0, 1)
 }

@@ -36,6 +36,8 @@ fn Model.time_for(self, causes: [Stamp<Int>], now: Int) -> Int {
   max(now, times.max() else now)
 }
 
+fn is_within_limit(time: Int, now: Int) -> Bool { time - now <= max_ahead.micros() }
+
 fn Model.offer(self, now: Int) -> Int? {
   time = @time_for(@stamps, now)
   offer = time + @reserve
@@ -50,10 +52,15 @@ fn Model.outcome(self, peer: Stamp<Int>?, now: Int) -> Outcome {
     causes.push(received)
   }
 
-  time = @time_for(causes, now)
+  var time = @time_for(causes, now)
   used = causes.filter(cause => cause.time == at(time)).map(cause => Int(cause.counter))
-  counter = (used.max() else -1) + 1
-  if counter > top { return :overflow }
+  var counter = (used.max() else -1) + 1
+  if counter > top {
+    if is_within_limit(time, now) and not is_within_limit(time + 1, now) { return :overflow }
+    time += 1
+    counter = 0
+  }
+
   if @confirmed.all(each => each < time) { return :needs(time + @reserve) }
   :issued(Stamp { time: at(time), counter: u32(counter), node: 0 })
 }

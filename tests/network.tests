@@ -37,7 +37,10 @@ fn expected(node: Int, history: [Stamp<Int>], peer: Stamp<Int>?, now: Moment) ->
   time = max(now, causes.map(cause => cause.time).max() else now)
   used = causes.filter(cause => cause.time == time).map(cause => Int(cause.counter))
   counter = (used.max() else -1) + 1
-  if counter > top { :overflow } else { :issued(Stamp { time, counter: u32(counter), node }) }
+  if counter <= top { return :issued(Stamp { time, counter: u32(counter), node }) }
+
+  crosses_limit = time - now <= max_ahead and time + 1us - now > max_ahead
+  if crosses_limit { :overflow } else { :issued(Stamp { time: time + 1us, counter: 0, node }) }
 }
 
 fn actual(edit clock: HybridClock<Int>, peer: Stamp<Int>?, now: Moment) -> Outcome {
@@ -94,18 +97,20 @@ test "three clocks match a model as times jump, messages repeat and nodes restar
   }
 }
 
-test "a peer with a nearly full counter stops a node's events for as long as it keeps sending" {
+test "a peer that keeps sending nearly full counters only stops events while one is at the limit" {
   var clock = HybridClock<Int>.new(0, max_ahead)
   for micros in 0..30 {
     now = at(micros)
     if micros % 3 == 0 {
       _ = clock.receive(Stamp<Int> { time: now + max_ahead, counter: top - 1, node: 9 }, now)
+      expect clock.tick(now) fails CounterOverflow { time: now + max_ahead }
+    } else {
+      time = at(micros - micros % 3 + 1) + max_ahead
+      expect clock.tick(now) == Stamp<Int> { time, counter: u32(micros % 3 - 1), node: 0 }
     }
-
-    expect clock.tick(now) fails CounterOverflow { .. }
   }
 
-  expect clock.tick(at(31)) == Stamp<Int> { time: at(31), counter: 0, node: 0 }
+  expect clock.tick(at(32)) == Stamp<Int> { time: at(32), counter: 0, node: 0 }
 }
 
 shared port Stamps = HybridClock<Int> { tick, receive }
@@ -139,8 +144,15 @@ test "tasks that tick and receive on one clock get different stamps, each after 
 
 const nearly_full = Stamp<Int> { time: Moment.epoch(), counter: top - 2, node: 0 }
 
-test "tasks that compete for the last two counter values get one each, and the rest are refused"
+test "tasks that compete for the last two counter values get one each, and the rest move on"
     with Stamps = HybridClock<Int>.resume(0, max_ahead, nearly_full) {
-  counters = tasks.map_index(4, _ => some(Stamps.tick(at(0)).counter catch _ { return none }))
+  stamps = tasks.map_index(4, _ => Stamps.tick(at(0))).sorted()
+  expect stamps.map(stamp => (stamp.time.micros(), Int(stamp.counter)))
+    == [(0, top - 1), (0, top), (1, 0), (1, 1)]
+}
+
+test "tasks that compete for the last two counter values at the limit get one each, and no more"
+    with Stamps = HybridClock<Int>.resume(0, max_ahead, nearly_full) {
+  counters = tasks.map_index(4, _ => some(Stamps.tick(at(-3)).counter catch _ { return none }))
   expect counters.filter_map(counter => counter).sorted() == [top - 1, top]
 }

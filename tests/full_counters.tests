@@ -1,0 +1,123 @@
+// What a full counter does to a stamp. Times are in microseconds.
+import hlc { CounterOverflow, HybridClock, Limit, Stamp, TooFarAhead }
+import hlc/ceilings { Ceiling, CeilingClock, NeedsCeiling }
+
+const latest = 1 << 59
+const top: u32 = 0xffff_ffff
+
+fn at(micros: Int) -> Moment { Moment.checked_from_micros(micros) else panic("a Moment") }
+
+fn ceiling(micros: Int) -> Ceiling { Ceiling { time: at(micros) } }
+
+fn stamp(micros: Int, counter: u32) -> Stamp<Text> {
+  Stamp { time: at(micros), counter, node: "me" }
+}
+
+fn peer(micros: Int, counter: u32) -> Stamp<Text> {
+  Stamp { time: at(micros), counter, node: "peer" }
+}
+
+fn new_clock(max_ahead: Limit = 500us) -> HybridClock<Text> {
+  HybridClock<Text>.new("me", max_ahead)
+}
+
+fn full_clock(micros: Int) -> HybridClock<Text> {
+  HybridClock<Text>.resume("me", max_ahead: 500us, saved: stamp(micros, top))
+}
+
+fn under_ceiling(take plain: HybridClock<Text>, micros: Int) -> CeilingClock<Text> {
+  var clock = CeilingClock<Text>.new(plain, reserve: 1000us)
+  clock.confirm(ceiling(micros))
+  clock
+}
+
+test "events after a peer's nearly full counter move on, and count on from there" {
+  var clock = new_clock()
+  expect clock.receive(peer(10_400, top - 1), at(10_000)) == stamp(10_400, top)
+  expect clock.tick(at(10_000)) == stamp(10_401, 0)
+  expect clock.tick(at(10_000)) == stamp(10_401, 1)
+  expect clock.tick(at(10_401)) == stamp(10_401, 2)
+  expect clock.tick(at(10_402)) == stamp(10_402, 0)
+}
+
+test "a peer's full counter moves on once, however often it's received" {
+  var clock = new_clock()
+  expect clock.receive(peer(10_200, top), at(10_000)) == stamp(10_201, 0)
+  expect clock.receive(peer(10_200, top), at(10_000)) == stamp(10_201, 1)
+}
+
+test "an event after resuming from a full counter moves on, unless the time has passed it" {
+  expect full_clock(10_000).tick(at(10_000)) == stamp(10_001, 0)
+  expect full_clock(10_000).tick(at(10_050)) == stamp(10_050, 0)
+}
+
+test "receiving with a full counter moves on, unless the peer's time has passed it" {
+  expect full_clock(10_300).receive(peer(10_300, 5), at(10_000)) == stamp(10_301, 0)
+  expect full_clock(10_300).receive(peer(10_301, 7), at(10_000)) == stamp(10_301, 8)
+}
+
+test "a full counter in the past makes no difference, and a distant one is refused as distant" {
+  var clock = new_clock()
+  expect clock.receive(peer(9999, top), at(10_000)) == stamp(10_000, 0)
+  expect clock.receive(peer(10_600, top), at(10_000)) fails TooFarAhead {
+    ahead: 600us,
+    max_ahead: 500us,
+  }
+
+  expect clock.last == stamp(10_000, 0)
+}
+
+test "a recovered clock moves on" {
+  now = at(11_001)
+  var clock = CeilingClock<Text>.recover("me", 500us, reserve: 1000us, ceiling(11_000), now)
+  clock.confirm(ceiling(12_001))
+  expect clock.receive(peer(11_001, top), now) == stamp(11_002, 0)
+  expect clock.tick(now) == stamp(11_002, 1)
+}
+
+test "moving on past the ceiling needs a higher one" {
+  var clock = under_ceiling(full_clock(10_400), 10_400)
+  expect clock.tick(at(10_000)) fails NeedsCeiling { offer: ceiling(11_401) }
+  expect clock.receive(peer(10_400, top), at(10_000)) fails NeedsCeiling { offer: ceiling(11_401) }
+  expect clock.last == stamp(10_400, top)
+
+  clock.confirm(ceiling(10_401))
+  expect clock.tick(at(10_000)) == stamp(10_401, 0)
+}
+
+test "a stamp moves on as far as the limit, and not across it" {
+  expect new_clock().receive(peer(10_499, top), at(10_000)) == stamp(10_500, 0)
+
+  var clock = new_clock()
+  expect clock.receive(peer(10_500, top), at(10_000)) fails CounterOverflow { time: at(10_500) }
+  expect clock.last is none
+  expect clock.receive(peer(10_500, top), at(10_001)) == stamp(10_501, 0)
+}
+
+test "with a limit of zero, a stamp can't move on ahead of the time" {
+  var clock = new_clock(max_ahead: 0s)
+  expect clock.receive(peer(10_000, top), at(10_000)) fails CounterOverflow { time: at(10_000) }
+  expect clock.receive(peer(10_000, top), at(10_001)) == stamp(10_001, 0)
+}
+
+test "a clock that's already beyond the limit moves on" {
+  var clock = new_clock()
+  expect clock.receive(peer(10_400, top - 1), at(10_000)) == stamp(10_400, top)
+  expect clock.tick(at(each(9899, 0))) == stamp(10_401, 0)  // The time has gone back.
+
+  expect full_clock(50_000).tick(at(10_000)) == stamp(50_001, 0)
+  expect full_clock(50_000).receive(peer(10_500, top), at(10_000)) == stamp(50_001, 0)
+}
+
+test "a stamp moves on to the latest possible time, and not from it" {
+  now = at(latest - each(1, 500, 502, 2 * latest))
+  expect full_clock(latest - 1).tick(now) == stamp(latest, 0)
+  expect full_clock(latest).tick(now) fails CounterOverflow { time: at(latest) }
+  expect under_ceiling(full_clock(latest), latest).tick(now) fails CounterOverflow {
+    time: at(latest),
+  }
+
+  expect new_clock().receive(peer(latest, top), at(latest - each(0, 1))) fails CounterOverflow {
+    time: at(latest),
+  }
+}
