@@ -102,7 +102,7 @@ pub fn CeilingClock.offer(self, now: Moment) -> Ceiling? {
       and (2 * (ceiling.time.micros() - needed.micros()) > @reserve.micros()
         or offered_micros(needed, @reserve) <= ceiling.time.micros()))
 
-  time = @past_recovery(if @last is some(last) { max(last.time, now) } else { now })
+  time = @next_reading(now).time catch overflow { overflow.time }
   offer = @offer_for(time)
   ceiling = @ceiling else return offer
   if ceiling.time - time > @reserve / 2 or offer <= ceiling { none } else { offer }
@@ -138,7 +138,7 @@ pub fn CeilingClock.tick(edit self, now: Moment) -> Stamp<Node>
     result.time == time and result.counter == first_free(old @last, time)
   }
 
-  @issue(hlc.reading_for_tick(@last, @past_recovery(now), limit_time: now + @max_ahead))
+  @issue(@next_reading(now))
 }
 
 // Accepts a peer's stamp, as `HybridClock.receive` does, if the ceiling covers the one to return.
@@ -171,6 +171,11 @@ pub fn CeilingClock.receive(edit self, peer: Stamp<Node>, now: Moment) -> Stamp<
 
   hlc.check_distance(peer.time, now, @max_ahead)
   @issue(hlc.reading_for_receive(@last, peer, @past_recovery(now), limit_time: now + @max_ahead))
+}
+
+// The reading for a local event, whether or not the ceiling covers it.
+fn CeilingClock.next_reading(self, now: Moment) -> Reading {
+  hlc.reading_for_tick(@last, @past_recovery(now), limit_time: now + @max_ahead)
 }
 
 fn CeilingClock.issue(edit self, reading: Reading) -> Stamp<Node> {

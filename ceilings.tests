@@ -124,8 +124,25 @@ test "the longest reserve is measured exactly, from the first time to the last" 
   expect clock.offer(at(1 - latest)) == ceiling(latest)
 }
 
-test "asking with a full counter goes by the time at which it ran out" {
-  expect resumed_clock(stamp(50_000, top)).offer(at(10_000)) == ceiling(51_000)
+test "asking with a full counter that can't move on goes by the time at which it ran out" {
+  expect resumed_clock(stamp(50_000, top)).offer(at(49_500)) == ceiling(51_000)
+  expect resumed_clock(stamp(latest, top)).offer(at(10_000)) == ceiling(latest)
+}
+
+test "asking with any other full counter goes by the time that the stamp would have" {
+  clock = resumed_clock(stamp(50_000, top))
+  expect clock.offer(at(each(10_000, 49_499, 49_501, 50_000, 50_001))) == ceiling(51_001)
+  expect clock.offer(at(50_002)) == ceiling(51_002)
+}
+
+test "moving on can make a save due, even with a reserve of zero" {
+  (reserve, confirmed) = each((0, 10_400), (1000, 10_901))
+  var clock = new_clock(reserve * 1us)
+  clock.confirm(ceiling(confirmed))
+  expect clock.receive(stamp(10_400, top - 2, "peer"), at(10_000)) == stamp(10_400, top - 1)
+  expect clock.offer(at(10_000)) is none
+  expect clock.tick(at(10_000)) == stamp(10_400, top)
+  expect clock.offer(at(10_000)) == ceiling(10_401 + reserve)
 }
 
 test "a node that asks before each event is never refused, and saves twice in each reserve" {

@@ -36,10 +36,13 @@ fn Model.time_for(self, causes: [Stamp<Int>], now: Int) -> Int {
   max(now, times.max() else now)
 }
 
-fn is_within_limit(time: Int, now: Int) -> Bool { time - now <= max_ahead.micros() }
+fn crosses_limit(from: Int, now: Int) -> Bool { from - now <= max_ahead.micros() < from + 1 - now }
 
 fn Model.offer(self, now: Int) -> Int? {
-  time = @time_for(@stamps, now)
+  var time = @time_for(@stamps, now)
+  is_full = @stamps.any(stamp => stamp.time == at(time) and stamp.counter == top)
+  if is_full and not crosses_limit(time, now) { time += 1 }
+
   offer = time + @reserve
   is_early = @confirmed.any(each => 2 * (each - time) > @reserve)
   if is_early or @confirmed.any(each => each >= offer) { none } else { offer }
@@ -56,7 +59,7 @@ fn Model.outcome(self, peer: Stamp<Int>?, now: Int) -> Outcome {
   used = causes.filter(cause => cause.time == at(time)).map(cause => Int(cause.counter))
   var counter = (used.max() else -1) + 1
   if counter > top {
-    if is_within_limit(time, now) and not is_within_limit(time + 1, now) { return :overflow }
+    if crosses_limit(time, now) { return :overflow }
     time += 1
     counter = 0
   }

@@ -67,6 +67,13 @@ test "a full counter in the past makes no difference, and a distant one is refus
   expect clock.last == stamp(10_000, 0)
 }
 
+test "an offer goes by the time that the stamp would move on to" {
+  var clock = under_ceiling(new_clock(), 10_900)
+  expect clock.receive(peer(10_400, top - 1), at(10_000)) == stamp(10_400, top)
+  expect clock.offer(at(10_000)) == ceiling(11_401)
+  expect clock.tick(at(10_000)) == stamp(10_401, 0)
+}
+
 test "a recovered clock moves on" {
   now = at(11_001)
   var clock = CeilingClock<Text>.recover("me", 500us, reserve: 1000us, ceiling(11_000), now)
