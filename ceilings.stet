@@ -170,12 +170,16 @@ pub fn CeilingClock.receive(edit self, peer: Stamp<Node>, now: Moment) -> Stamp<
   }
 
   hlc.check_distance(peer.time, now, @max_ahead)
-  @issue(hlc.reading_for_receive(@last, peer, @past_recovery(now), limit_time: now + @max_ahead))
+  reading = hlc.reading_for_receive(@last, peer, @past_recovery(now)) catch full {
+    hlc.move_on(full, now, @max_ahead)
+  }
+
+  @issue(reading)
 }
 
 // The reading for a local event, whether or not the ceiling covers it.
 fn CeilingClock.next_reading(self, now: Moment) -> Reading {
-  hlc.reading_for_tick(@last, @past_recovery(now), limit_time: now + @max_ahead)
+  hlc.reading_for_tick(@last, @past_recovery(now)) catch full { hlc.move_on(full, now, @max_ahead) }
 }
 
 fn CeilingClock.issue(edit self, reading: Reading) -> Stamp<Node> {

@@ -96,7 +96,7 @@ pub fn HybridClock.tick(edit self, now: Moment) -> Stamp<Node> fails CounterOver
     result.time == time and result.counter == first_free(old @last, time)
   }
 
-  @issue(reading_for_tick(@last, now, limit_time: now + @max_ahead))
+  @issue(reading_for_tick(@last, now) catch full { move_on(full, now, @max_ahead) })
 }
 
 // Accepts a peer's stamp, and returns a later one for the event of receiving it. A stamp from the
@@ -125,7 +125,7 @@ pub fn HybridClock.receive(edit self, peer: Stamp<Node>, now: Moment) -> Stamp<N
   }
 
   check_distance(peer.time, now, @max_ahead)
-  @issue(reading_for_receive(@last, peer, now, limit_time: now + @max_ahead))
+  @issue(reading_for_receive(@last, peer, now) catch full { move_on(full, now, @max_ahead) })
 }
 
 fn HybridClock.issue(edit self, reading: Reading) -> Stamp<Node> {
@@ -144,19 +144,17 @@ internal fn check_distance(peer_time: Moment, now: Moment, max_ahead: Limit) {
 internal fn reading_for_tick<Node: Ordered + Copy + Owned>(
   last: Stamp<Node>?,
   now: Moment,
-  limit_time: Moment,
 ) -> Reading {
-  if last is some(own) { own.reading().next(now, limit_time) } else { Reading.first(now) }
+  if last is some(own) { own.reading().next(now) } else { Reading.first(now) }
 }
 
 internal fn reading_for_receive<Node: Ordered + Copy + Owned>(
   last: Stamp<Node>?,
   peer: Stamp<Node>,
   now: Moment,
-  limit_time: Moment,
 ) -> Reading {
   latest = if last is some(own) { max(own.reading(), peer.reading()) } else { peer.reading() }
-  latest.next(now, limit_time)
+  latest.next(now)
 }
 
 // A stamp without its node. A new stamp always has a later reading than its causes, so that it
@@ -169,18 +167,19 @@ fn Stamp.reading(self) -> Reading { Reading { time: @time, counter: @counter } }
 
 fn Reading.first(time: Moment) -> Reading { Reading { time, counter: 0 } }
 
-// Returns the earliest reading that's later than this one and isn't behind `now`.
-fn Reading.next(self, now: Moment, limit_time: Moment) -> Reading {
+// Returns the earliest reading that's later than this one and isn't behind `now`. If the counter is
+// full, it fails, and `move_on` decides what happens.
+fn Reading.next(self, now: Moment) -> Reading {
   if now > @time { return Reading.first(now) }
-  counter = @counter.checked_add(1) else return @move_on(limit_time)
+  counter = @counter.checked_add(1) else fail CounterOverflow { time: @time }
   Reading { time: @time, counter }
 }
 
-// `limit_time` is the supplied time plus the limit, and moving on mustn't cross it. A clock that's
+// Returns the first reading after a full counter, unless that would cross the limit. A clock that's
 // already beyond it may move on, since only its own time going back, or resuming, can put it there.
-fn Reading.move_on(self, limit_time: Moment) -> Reading {
-  later = @time + 1us  // This stops at the latest possible time.
-  if @time == limit_time or later == @time { fail CounterOverflow { time: @time } }
+internal fn move_on(full: CounterOverflow, now: Moment, max_ahead: Limit) -> Reading {
+  later = full.time + 1us  // This stops at the latest possible time.
+  if full.time - now == max_ahead or later == full.time { fail full }
   Reading.first(later)
 }
 
