@@ -7,7 +7,7 @@ pub module
 import bytes { Bytes }
 import json { Json }
 import ./hlc { CounterOverflow, HybridClock, Limit, Reading, Stamp, TooFarAhead }
-import ./hlc { first_free, is_exhausted, time_reached }
+import ./hlc { can_move_on, first_free, is_exhausted, time_reached }
 
 must not panic
 
@@ -94,7 +94,9 @@ pub fn CeilingClock.recover(
 
 // Returns a ceiling to save and confirm, if a save is due. It's always higher than the clock's.
 pub fn CeilingClock.offer(self, now: Moment) -> Ceiling? {
-  spec needed = time_needed(self, now)
+  spec reached = time_needed(self, now)
+  spec moves_on = is_exhausted(@last, reached) and can_move_on(reached, now, @max_ahead)
+  spec needed = if moves_on { reached + 1us } else { reached }
 
   claim if result is some(offer) { is_offer(offer, needed, @reserve) }
   claim (result is none)
@@ -120,12 +122,14 @@ pub fn CeilingClock.confirm(edit self, saved: Ceiling) {
 // Returns a stamp for a local event, as `HybridClock.tick` does, if the ceiling covers it.
 pub fn CeilingClock.tick(edit self, now: Moment) -> Stamp<Node>
     fails CounterOverflow | NeedsCeiling {
-  spec time = time_needed(old self, now)
-  spec overflows = is_exhausted(old @last, time)
+  spec reached = time_needed(old self, now)
+  spec is_full = is_exhausted(old @last, reached)
+  spec overflows = is_full and not can_move_on(reached, now, old @max_ahead)
+  spec time = if is_full { reached + 1us } else { reached }
 
   claim (fails CounterOverflow) == overflows
   claim fails == (overflows or not covers(@ceiling, time))
-  claim if fails CounterOverflow(refusal) { refusal.time == time }
+  claim if fails CounterOverflow(refusal) { refusal.time == reached }
   claim if fails NeedsCeiling(refusal) { is_offer(refusal.offer, time, @reserve) }
   claim if fails { identical(self, old self) }
   claim @ceiling == old @ceiling
@@ -145,8 +149,10 @@ pub fn CeilingClock.tick(edit self, now: Moment) -> Stamp<Node>
 pub fn CeilingClock.receive(edit self, peer: Stamp<Node>, now: Moment) -> Stamp<Node>
     fails TooFarAhead | CounterOverflow | NeedsCeiling {
   spec is_distant = peer.time - now > old @max_ahead
-  spec time = max(time_needed(old self, now), peer.time)
-  spec overflows = is_exhausted(old @last, time) or is_exhausted(some(peer), time)
+  spec reached = max(time_needed(old self, now), peer.time)
+  spec is_full = is_exhausted(old @last, reached) or is_exhausted(some(peer), reached)
+  spec overflows = is_full and not can_move_on(reached, now, old @max_ahead)
+  spec time = if is_full { reached + 1us } else { reached }
 
   claim (fails TooFarAhead) == is_distant
   claim (fails CounterOverflow) == (overflows and not is_distant)
@@ -155,7 +161,7 @@ pub fn CeilingClock.receive(edit self, peer: Stamp<Node>, now: Moment) -> Stamp<
     refusal.ahead == peer.time - now and refusal.max_ahead == @max_ahead
   }
 
-  claim if fails CounterOverflow(refusal) { refusal.time == time }
+  claim if fails CounterOverflow(refusal) { refusal.time == reached }
   claim if fails NeedsCeiling(refusal) { is_offer(refusal.offer, time, @reserve) }
   claim if fails { identical(self, old self) }
   claim @ceiling == old @ceiling
@@ -200,7 +206,7 @@ fn CeilingClock.offer_for(self, time: Moment) -> Ceiling { Ceiling { time: time 
 
 // The claims above are written in terms of these definitions, which are never compiled.
 
-// The time that a local event's stamp would have.
+// The time that a local event's stamp would have, unless it moves on.
 spec fn time_needed<Node: Ordered + Copy + Owned>(
   clock: CeilingClock<Node>,
   now: Moment,

@@ -82,10 +82,12 @@ pub fn HybridClock.resume(
 // Returns a stamp for a local event, such as a write or the sending of a message. Here and in
 // `receive`, a stamp whose counter would overflow moves on to the next microsecond, if it can.
 pub fn HybridClock.tick(edit self, now: Moment) -> Stamp<Node> fails CounterOverflow {
-  spec time = time_reached(old @last, now)
+  spec reached = time_reached(old @last, now)
+  spec is_full = is_exhausted(old @last, now)
+  spec time = if is_full { reached + 1us } else { reached }
 
-  claim fails == is_exhausted(old @last, now)
-  claim if fails CounterOverflow(refusal) { refusal.time == time }
+  claim fails == (is_full and not can_move_on(reached, now, @max_ahead))
+  claim if fails CounterOverflow(refusal) { refusal.time == reached }
   claim if fails { identical(self, old self) }
   claim if succeeds {
     identical(@last, some(result)) and identical(result.node, @node)
@@ -104,15 +106,17 @@ pub fn HybridClock.tick(edit self, now: Moment) -> Stamp<Node> fails CounterOver
 pub fn HybridClock.receive(edit self, peer: Stamp<Node>, now: Moment) -> Stamp<Node>
     fails TooFarAhead | CounterOverflow {
   spec is_distant = peer.time - now > old @max_ahead
-  spec time = max(time_reached(old @last, now), peer.time)
+  spec reached = max(time_reached(old @last, now), peer.time)
+  spec is_full = is_exhausted(old @last, reached) or is_exhausted(some(peer), reached)
+  spec time = if is_full { reached + 1us } else { reached }
 
   claim (fails TooFarAhead) == is_distant
-  claim fails == (is_distant or is_exhausted(old @last, time) or is_exhausted(some(peer), time))
+  claim fails == (is_distant or (is_full and not can_move_on(reached, now, @max_ahead)))
   claim if fails TooFarAhead(refusal) {
     refusal.ahead == peer.time - now and refusal.max_ahead == @max_ahead
   }
 
-  claim if fails CounterOverflow(refusal) { refusal.time == time }
+  claim if fails CounterOverflow(refusal) { refusal.time == reached }
   claim if fails { identical(self, old self) }
   claim if succeeds {
     identical(@last, some(result)) and identical(result.node, @node)
@@ -207,4 +211,10 @@ internal spec fn is_exhausted<Node: Ordered + Copy + Owned>(
   now: Moment,
 ) -> Bool {
   stamp is some(known) and known.counter == 0xffff_ffff and known.time >= now
+}
+
+// Whether there's a microsecond after `time`, and going on to it wouldn't cross the limit.
+internal spec fn can_move_on(time: Moment, now: Moment, max_ahead: Limit) -> Bool {
+  ahead = time.micros() - now.micros()
+  time.micros() < 1 << 59 and (ahead + 1 <= max_ahead.micros() or ahead > max_ahead.micros())
 }
