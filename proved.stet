@@ -251,7 +251,12 @@ pub fn local_events_fit<Node: Ordered + Copy + Owned>(
   }
 }
 
-// No one stamp from a peer can hold up local events for longer than the limit.
+spec fn is_at_edge(time: Moment, now: Moment, max_ahead: Limit) -> Bool {
+  time - now == max_ahead or time.micros() == 1 << 59
+}
+
+// Whatever its counter, a peer's stamp can only hold up local events in the one microsecond when
+// it's exactly the limit ahead. The exception is a stamp with the latest possible time.
 pub fn peers_never_jam<Node: Ordered + Copy + Owned>(
   edit clock: HybridClock<Node>,
   peer: Stamp<Node>,
@@ -259,8 +264,11 @@ pub fn peers_never_jam<Node: Ordered + Copy + Owned>(
   later: Moment,
 ) {
   spec was_ahead = old clock.last is some(last) and last.time >= later
+  spec was_at_edge =
+    old clock.last is some(last) and is_at_edge(last.time, later, old clock.max_ahead)
 
   claim if later - now > old clock.max_ahead and not was_ahead { succeeds }
+  claim if not is_at_edge(peer.time, later, clock.max_ahead) and not was_at_edge { succeeds }
 
   _ = clock.receive(peer, now) catch _ {}
   _ = clock.tick(later)

@@ -51,6 +51,9 @@ test "the law about jamming receives the peer's stamp, and then ticks" {
   expect peers_never_jam(edit clock, peer, at(0), at(0)) fails CounterOverflow { time: at(100) }
   peers_never_jam(edit clock, peer, at(0), at(101))
   expect clock.last == stamp(101, 0, 1)
+
+  peers_never_jam(edit clock, stamp(181, top - 1, 9), at(101), at(101))
+  expect clock.last == Stamp { time: at(181) + 1us, counter: 0, node: 1 }
 }
 
 fn ceiling(ms: Int) -> Ceiling { Ceiling { time: at(ms) } }
