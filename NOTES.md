@@ -42,8 +42,8 @@
 - Resuming from a stamp doesn't apply the limit.
 - A nearly full counter is no reason to refuse a peer.
 - If my clock is already beyond the limit, because my time went back or I resumed from further ahead,
-  a full counter moves on. One that's exactly at the limit is refused even then, since my clock doesn't
-  remember the times that I supplied.
+  a full counter moves on, and my time then takes a microsecond longer to catch up. One that's exactly
+  at the limit is refused even if my time has gone back, since my clock doesn't remember earlier times.
 - My own time is trusted, however far it jumps.
 - An identifier that holds a NaN is refused, even in a stamp that an earlier version saved.
 - A reserve can't be negative.

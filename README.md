@@ -38,6 +38,11 @@ ordered type that owns its data and can be copied, such as Int, Text or a record
 Stamps can be printed, and written as JSON or bytes, if their nodes can. None of those forms sorts as
 stamps do.
 
+When a stamp's counter would overflow, it *moves on* to the next microsecond with counter 0, and later
+stamps count on from there. That goes for your counter and a peer's, with or without a ceiling. You only
+get `CounterOverflow` if the full counter's time is exactly `max_ahead` ahead of `now`, where moving on
+would cross the limit, or is the latest possible time.
+
 An identifier can't hold a NaN, which has no place in an order. A stamp with one isn't read from JSON
 or bytes, and it's a panic to build such a stamp or to start a clock with one.
 
@@ -53,12 +58,13 @@ or bytes, and it's a panic to build such a stamp or to start a clock with one.
 - **Set `max_ahead` above the most that your machines' times can differ.** It can't be negative. A
   stamp that's exactly that far ahead is accepted, and so is one from any time in the past.
 - **Don't apply a message whose stamp was refused.** You can offer it again later. `TooFarAhead` says
-  how far ahead it was, and `CounterOverflow` gives the time that `now` has to pass.
+  how far ahead it was, and `CounterOverflow` gives the full counter's time. You needn't wait for that
+  time: an overflow at the limit is over once `now` is a microsecond later.
 - **Your own time is trusted.** If you once supply a time far in the future, your stamps stay there,
   and peers refuse them, until real time catches up.
-- **Peers aren't authenticated.** One that sends a nearly full counter can make your events fail until
-  your time passes that stamp's, which is at most `max_ahead` ahead. It can keep that up by sending
-  more.
+- **Peers aren't authenticated.** One that sends a full or nearly full counter usually just costs you a
+  microsecond. But if its stamp is exactly `max_ahead` ahead, your events can fail until `now` changes,
+  and it can do that again by sending more. With a limit of zero, that's any such stamp for the present.
 
 ## Surviving a crash without saving every stamp
 A *ceiling* is a time that your stamps won't pass. A `CeilingClock` offers you one now and then, a
@@ -131,8 +137,9 @@ fn main() {
 | `clock.tick(now)`, `clock.receive(peer, now)` | As above, but they may also fail with `NeedsCeiling`. Save and confirm its `offer`, and the same call succeeds. |
 | `clock.last`, `clock.ceiling` | The last stamp and the highest confirmed ceiling, if there are any. A recovered clock starts with no last stamp. |
 
-A `Ceiling` has a `time`, is ordered by it, and can be written as JSON or bytes. If your program
-limits the files that it may use, `stet needs src/main.stet --fix` allows the example's.
+A `Ceiling` has a `time`, is ordered by it, and can be written as JSON or bytes. If a stamp would move
+on, the offer goes by the time that it would move on to. If your program limits the files that it may
+use, `stet needs src/main.stet --fix` allows the example's.
 
 - **Choosing a reserve.** A longer one means fewer saves, about two in each reserve, but a longer wait
   after a crash. For no call to be refused while you save in the background, half of it has to cover
@@ -140,8 +147,9 @@ limits the files that it may use, `stet needs src/main.stet --fix` allows the ex
   to 100 ms and an ask every 400 ms, choose 2 s. A shorter reserve is just as safe. It can't be negative.
 - **How long recovery can wait.** Your time has to pass the saved ceiling. That's at most the reserve
   plus `max_ahead` after the crash, and the time that you were down counts towards it. It's longer by as
-  much as your time has gone back, or as a stamp that you resumed from was beyond the limit. Asking
-  trusts your time too, so if you save an offer that's a year ahead, you wait a year.
+  much as your time has gone back, or as a stamp that you resumed from was beyond the limit, and by a
+  microsecond if a stamp then moved on. Asking trusts your time too, so if you save an offer that's a
+  year ahead, you wait a year.
 - **If your time was lost in the crash,** and starts again from 1970, say, recovery is refused until the
   time has been set. Keep trying, and don't fall back on a new clock, which could repeat stamps. If the
   time goes back after you've recovered, your stamps stay past the old ceiling, but you refuse peers
@@ -164,16 +172,21 @@ Other types run the same code, but aren't proved here. The proofs assume that me
 Of every call of a `HybridClock`'s `tick` and `receive` (hlc.stet):
 - A new stamp has the clock's node, and is later than the last stamp and the one received.
 - Its time is the latest of their times and the supplied time. Its counter is one more than the
-  highest that they have at that time, or 0 if neither has that time.
-- A call is refused exactly when the peer is beyond the limit or the counter would overflow. The
-  failure has the right times, and the clock is unchanged.
+  highest that they have at that time, or 0 if neither has that time. Only if that would overflow is
+  the stamp a microsecond later, with counter 0.
+- A call is refused exactly when the peer is beyond the limit, or the counter would overflow at a time
+  that's exactly the limit ahead or is the latest possible. The failure has the right times, and the
+  clock is unchanged.
 
 Of any series of events, refusals and restarts (proved.stet):
 - Each of a node's stamps is later than all that it has issued or accepted before, whatever times are
   supplied.
 - Nodes with different identifiers never issue the same stamp.
-- A stamp is never behind the supplied time. It's at most `max_ahead` ahead of the latest time that the
-  node has supplied, unless the node has resumed from a stamp that's still further ahead than that.
+- A stamp is never behind the supplied time. It's at most `max_ahead` ahead of it, if the time has never
+  gone back and the node has never resumed from a stamp beyond the limit.
+- Even otherwise, it's at most `max_ahead` ahead of the latest time that the node has supplied, unless the
+  node has resumed from a stamp that's still further ahead than that. Here full counters can add a
+  microsecond, and one more for every 2^32 events.
 - Each call ends, and none panics. With Int identifiers, none allocates.
 
 A restart there keeps the identifier and the limit, and resumes from the last stamp or a greater one,
@@ -184,8 +197,8 @@ Also in proved.stet:
 - Stamps sort by time, then counter, then node. Different stamps never tie, and there's only one order,
   so nodes agree on it, and on which stamp is the greatest.
 - A new clock can stamp 2^32 local events without a refusal, whatever times are supplied.
-- Whatever stamp you've just received, `tick` succeeds once your time has moved on by more than
-  `max_ahead`, unless the clock had already reached that time. A peer can send another, though.
+- Whatever stamp you've just received, `tick` succeeds, unless that stamp or your last one before it is
+  exactly `max_ahead` ahead of your time, or has the latest possible time.
 - A stamp with an Int or Text identifier is read back exactly from the JSON or bytes that this version
   wrote. So is a ceiling.
 
@@ -195,9 +208,9 @@ Of every call under a ceiling (ceilings.stet and proved.stet):
   except in measuring the limit.
 - A distant peer is reported first, then an overflow, and then the ceiling. The failure has the right
   times, and the clock is unchanged. Once a refusal's offer is confirmed, the same call succeeds.
-- `offer` returns a ceiling exactly when a save is due. Every offer is the stamp's time plus the reserve,
-  or else the latest possible time, and is above the confirmed ceiling. Only `confirm` changes a
-  clock's ceiling, and it never lowers it.
+- `offer` returns a ceiling exactly when a save is due. Every offer is the stamp's time, after any moving
+  on, plus the reserve, or else the latest possible time, and is above the confirmed ceiling. Only
+  `confirm` changes a clock's ceiling, and it never lowers it.
 - If you ask and confirm any offer, a local event at that time isn't refused for the ceiling. Nor is a
   peer's stamp, if the reserve is at least twice the limit.
 - Recovery is refused exactly when the time isn't past the ceiling, and names the ceiling's time.
@@ -207,8 +220,9 @@ Of any series of events, saves, confirmations, restarts and crashes under a ceil
   times are supplied. It's later than the stamp that the node first resumed from too, unless you save a
   ceiling below that stamp's time, which the clock never offers.
 - For a node that began with a new clock, a stamp is at most `max_ahead` ahead of the latest time that it
-  has supplied, and isn't ahead of that at all if it has received nothing. An offer is at most
-  `max_ahead` plus the reserve ahead of it. A stamp is never behind the supplied time.
+  has supplied, and an offer is at most the reserve further. If the time has gone back, full counters can
+  add a microsecond to each, and one more for every 2^32 events. In its first 2^32 events, a node that has
+  received nothing isn't ahead of that latest time at all. A stamp is never behind the supplied time.
 - Each call ends, and none panics. With Int identifiers, none allocates.
 
 A crash there keeps the identifier, the limit and the reserve. Saving a ceiling before you confirm it,
