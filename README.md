@@ -64,7 +64,7 @@ or bytes, and it's a panic to build such a stamp or to start a clock with one.
   and peers refuse them, until real time catches up.
 - **Peers aren't authenticated.** One that sends a full or nearly full counter usually just costs you a
   microsecond. But if its stamp is exactly `max_ahead` ahead, your events can fail until `now` changes,
-  and it can do that again by sending more. With a limit of zero, that's any such stamp for the present.
+  and it can do that again by sending more. With a limit of zero, a full counter at `now` is refused.
 
 ## Surviving a crash without saving every stamp
 A *ceiling* is a time that your stamps won't pass. A `CeilingClock` offers you one now and then, a
