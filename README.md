@@ -167,7 +167,11 @@ use, `stet needs src/main.stet --fix` allows the example's.
 
 ## What's proved
 The proofs are for Int, F64 and Text identifiers, and for one record, which has a Text and a number.
-Other types run the same code, but aren't proved here. The proofs assume that memory doesn't run out.
+Other types run the same code, but aren't proved here. The proofs assume that memory doesn't run out,
+and that each clock was started with no NaN and no negative limit or reserve, since those panic.
+
+Below, a node's *highest time* is the greatest that it has ever supplied. If its time has gone back,
+that's ahead of its current time.
 
 Of every call of a `HybridClock`'s `tick` and `receive` (hlc.stet):
 - A new stamp has the clock's node, and is later than the last stamp and the one received.
@@ -178,15 +182,15 @@ Of every call of a `HybridClock`'s `tick` and `receive` (hlc.stet):
   that's exactly the limit ahead or is the latest possible. The failure has the right times, and the
   clock is unchanged.
 
-Of any series of events, refusals and restarts (proved.stet):
+Of any series of a `HybridClock`'s events, refusals and restarts (proved.stet):
 - Each of a node's stamps is later than all that it has issued or accepted before, whatever times are
   supplied.
 - Nodes with different identifiers never issue the same stamp.
 - A stamp is never behind the supplied time. It's at most `max_ahead` ahead of it, if the time has never
   gone back and the node has never resumed from a stamp beyond the limit.
-- Even otherwise, it's at most `max_ahead` ahead of the latest time that the node has supplied, unless the
-  node has resumed from a stamp that's still further ahead than that. Here full counters can add a
-  microsecond, and one more for every 2^32 events.
+- If either has happened, a stamp is at most `max_ahead` ahead of the node's highest time, unless the node
+  resumed from a stamp beyond even that. Full counters can add a microsecond to this bound, and one more
+  for every 2^32 events.
 - Each call ends, and none panics. With Int identifiers, none allocates.
 
 A restart there keeps the identifier and the limit, and resumes from the last stamp or a greater one,
@@ -196,9 +200,9 @@ are up to you.
 Also in proved.stet:
 - Stamps sort by time, then counter, then node. Different stamps never tie, and there's only one order,
   so nodes agree on it, and on which stamp is the greatest.
-- A new clock can stamp 2^32 local events without a refusal, whatever times are supplied.
-- Whatever stamp you've just received, `tick` succeeds, unless that stamp or your last one before it is
-  exactly `max_ahead` ahead of your time, or has the latest possible time.
+- A new `HybridClock` can stamp 2^32 local events without a refusal, whatever times are supplied.
+- Whatever stamp a `HybridClock` has just received, its next `tick` succeeds, unless that stamp or your
+  last one before it is exactly `max_ahead` ahead of your time, or has the latest possible time.
 - A stamp with an Int or Text identifier is read back exactly from the JSON or bytes that this version
   wrote. So is a ceiling.
 
@@ -207,26 +211,31 @@ Of every call under a ceiling (ceilings.stet and proved.stet):
   them. After a recovery, a time that isn't past the recovered ceiling counts as a microsecond past it,
   except in measuring the limit.
 - A distant peer is reported first, then an overflow, and then the ceiling. The failure has the right
-  times, and the clock is unchanged. Once a refusal's offer is confirmed, the same call succeeds.
-- `offer` returns a ceiling exactly when a save is due. Every offer is the stamp's time, after any moving
-  on, plus the reserve, or else the latest possible time, and is above the confirmed ceiling. Only
-  `confirm` changes a clock's ceiling, and it never lowers it.
-- If you ask and confirm any offer, a local event at that time isn't refused for the ceiling. Nor is a
-  peer's stamp, if the reserve is at least twice the limit.
+  times, and the clock is unchanged. If you confirm a refusal's offer and repeat the call next, it succeeds.
+- `offer` returns a ceiling exactly when none is confirmed, or when a local event would leave at most half
+  the reserve and the offer would raise the ceiling.
+- Every offer is above the confirmed ceiling. It's the stamp's time, after any moving on, plus the reserve,
+  and stops at the latest possible time.
+- Only `confirm` changes a clock's ceiling, and it never lowers it.
+- If you call `offer` and confirm what it returns, your next call with the same `now` isn't refused for the
+  ceiling. For `receive`, that needs a reserve of at least twice the limit. It covers just that one call, so
+  a batch, or tasks that share a clock, still have to handle `NeedsCeiling`.
 - Recovery is refused exactly when the time isn't past the ceiling, and names the ceiling's time.
 
 Of any series of events, saves, confirmations, restarts and crashes under a ceiling (proved.stet):
 - Each of a node's stamps is later than all that it has issued or accepted in that series, whatever
   times are supplied. It's later than the stamp that the node first resumed from too, unless you save a
   ceiling below that stamp's time, which the clock never offers.
-- For a node that began with a new clock, a stamp is at most `max_ahead` ahead of the latest time that it
-  has supplied, and an offer is at most the reserve further. If the time has gone back, full counters can
-  add a microsecond to each, and one more for every 2^32 events. In its first 2^32 events, a node that has
-  received nothing isn't ahead of that latest time at all. A stamp is never behind the supplied time.
+- A stamp is never behind the supplied time.
+- For a node that began with a new clock, a stamp is at most `max_ahead` ahead of its highest time, and an
+  offer is at most the reserve further. If the time has gone back, full counters can add a microsecond to
+  each, and one more for every 2^32 events.
+- If such a node has received nothing, no stamp in its first 2^32 events is ahead of its highest time.
 - Each call ends, and none panics. With Int identifiers, none allocates.
 
-A crash there keeps the identifier, the limit and the reserve. Saving a ceiling before you confirm it,
-and recovering from the greatest, are up to you.
+A crash or a restart there keeps the identifier, the limit and the reserve. A restart resumes from the
+node's own last stamp, and a crash is followed by `recover`. Saving a ceiling before you confirm it,
+keeping it safe, and recovering from the greatest, are up to you.
 
 ## What's only tested
 - **Constant time.** test/constant_time.py follows every path through the machine code of each call of
