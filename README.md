@@ -73,9 +73,9 @@ A *ceiling* is a time that your stamps won't pass. A `CeilingClock` offers you o
 ```stet
 import io
 import json
+import tasks
 import local/hlc { HybridClock, Stamp }
 import local/hlc/ceilings { Ceiling, CeilingClock, NeedsCeiling }
-import tasks
 
 const max_ahead = 250ms
 const reserve = 1s
@@ -84,6 +84,7 @@ const file: Path = "oslo.ceiling"
 fn start() -> CeilingClock<Text> {
   contents = io.read(file) catch e {
     if e.reason is not :missing { fail e }
+
     // No ceiling was ever saved, so no stamp was ever issued.
     return CeilingClock<Text>.new(HybridClock<Text>.new("oslo", max_ahead), reserve)
   }

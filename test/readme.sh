@@ -14,6 +14,11 @@ sed 's|^import local/|import |' README.md | awk -v folder="$folder" '
   /^```stet$/ { file = folder "/example" ++count ".stet" }
 '
 
+# The ceiling example's tests are of demo/ceiling.stet, so that has to be the same code.
+below_imports() { sed '1,/^import /d; /^import /d' "$1"; }
+below_imports demo/ceiling.stet > "$folder/tested"
+below_imports "$folder/example2.stet" | diff "$folder/tested" -
+
 for example in example1 example2; do
   stet build "$folder/$example.stet" --dev -o "$folder/$example"
 

@@ -1,0 +1,58 @@
+// Each test runs the example's code as processes of one node, on a simulated machine.
+import server/scenarios { run_command }
+
+// Sees each stamp that the node issues or accepts, in whichever process.
+shared type Witness { stamps: List<Stamp<Text>> = [] }
+
+fn Witness.note(edit self, seen: Stamp<Text>) { @stamps.push(seen) }
+
+fn Witness.count(self) -> Int { @stamps.size }
+
+// Returns each stamp of the node's that isn't later than all that it had issued or accepted.
+fn Witness.out_of_order(self) -> List<Stamp<Text>> {
+  var found = List<Stamp<Text>>()
+  for index, seen in @stamps {
+    if seen.node != "lima" and @stamps[..index].any(earlier => earlier >= seen) { found.push(seen) }
+  }
+
+  found
+}
+
+shared port Seen = Witness { note, count, out_of_order }
+
+with scenarios, Seen = Witness {}
+
+// What a process does once it has started. To `hear` is to accept a stamp that's 240 ms ahead.
+type Step = stamp | hear | sleep
+
+// A process whose arguments name its steps.
+fn take_steps() {
+  var clock = start()
+  for word in Env.args() {
+    match Step.from_name(word) else panic("a step") {
+      :stamp => Seen.note(stamp(edit clock))
+      :hear => {
+        peer = Stamp<Text> { time: Clock.now() + 240ms, counter: 0, node: "lima" }
+        reply = receive(edit clock, peer)
+        Seen.note(peer)
+        Seen.note(reply)
+      }
+      :sleep => _ = tasks.sleep(900ms)
+    }
+  }
+}
+
+fn process() -> u8 {
+  take_steps() catch e { return io.report(1, "{e}") }
+  0
+}
+
+fn in_empty_folder(scene: fn()) { scenarios.run(process, autostart: false, scene) }
+
+test "a node that restarts stamps later than what it accepted before" {
+  in_empty_folder(() => {
+    expect run_command("stamp sleep hear").exit_code == 0
+    expect run_command("stamp").exit_code == 0
+    expect Seen.count() == 4 and Seen.out_of_order() == []
+  })
+}
