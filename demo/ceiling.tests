@@ -1,5 +1,5 @@
 // Each test runs the example's code as processes of one node, on a simulated machine.
-import server/scenarios { run_command }
+import server/scenarios { run_command, start_command, wait }
 
 // Sees each stamp that the node issues or accepts, in whichever process.
 shared type Witness { stamps: List<Stamp<Text>> = [] }
@@ -23,7 +23,7 @@ shared port Seen = Witness { note, count, out_of_order }
 with scenarios, Seen = Witness {}
 
 // What a process does once it has started. To `hear` is to accept a stamp that's 240 ms ahead.
-type Step = stamp | hear | sleep
+type Step = stamp | hear | sleep | hang
 
 // A process whose arguments name its steps.
 fn take_steps() {
@@ -38,6 +38,7 @@ fn take_steps() {
         Seen.note(reply)
       }
       :sleep => _ = tasks.sleep(900ms)
+      :hang => _ = tasks.sleep(1h)
     }
   }
 }
@@ -54,5 +55,31 @@ test "a node that restarts stamps later than what it accepted before" {
     expect run_command("stamp sleep hear").exit_code == 0
     expect run_command("stamp").exit_code == 0
     expect Seen.count() == 4 and Seen.out_of_order() == []
+  })
+}
+
+test "a process waits for the one before it to exit, and then stamps later" {
+  in_empty_folder(() => {
+    first = start_command("stamp sleep hear")
+    wait(50ms)
+    expect Seen.count() == 1
+    second = start_command("stamp")
+    expect first.wait_for_exit(5s) == 0 and Seen.count() == 3
+    expect second.wait_for_exit(5s) == 0 and Seen.count() == 4
+    expect Seen.out_of_order() == []
+  })
+}
+
+test "a process waits for as long as the one before it runs, and starts once that's killed" {
+  in_empty_folder(() => {
+    first = start_command("hear hang")
+    wait(50ms)
+    expect Seen.count() == 2
+    second = start_command("stamp")
+    expect second.wait_for_exit(1m) is none and Seen.count() == 2
+
+    first.signal(:kill)
+    expect second.wait_for_exit(5s) == 0 and Seen.count() == 3
+    expect Seen.out_of_order() == []
   })
 }
