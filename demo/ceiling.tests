@@ -1,5 +1,5 @@
 // Each test runs the example's code as processes of one node, on a simulated machine.
-import server/scenarios { run_command, start_command, wait }
+import server/scenarios { kill, move_clock, power_loss, run_command, start_command, wait }
 
 // Sees each stamp that the node issues or accepts, in whichever process.
 shared type Witness { stamps: List<Stamp<Text>> = [] }
@@ -81,5 +81,51 @@ test "a process waits for as long as the one before it runs, and starts once tha
     first.signal(:kill)
     expect second.wait_for_exit(5s) == 0 and Seen.count() == 3
     expect Seen.out_of_order() == []
+  })
+}
+
+// The node starts with no cleaning up, and none of its stamps so far has gone back.
+fn expect_to_stamp_in_order() {
+  before = Seen.count()
+  expect run_command("stamp").exit_code == 0 and Seen.count() == before + 1
+  expect Seen.out_of_order() == []
+}
+
+type Gap = Int where 0 <= it <= 20  // In tenths of a second.
+
+// What happens to the node from outside. `kill` picks one of the processes that were launched.
+type Event = launch(Step, Step, Step) | pass(Gap) | kill(u8) | power_loss | set_time_back(Gap)
+type Events = List<Event> where it.size <= 12
+
+test "stamps stay in order however processes overlap, crash and restart" (events: Events) {
+  in_empty_folder(() => {
+    var launched: List<scenarios.HostProcess> = [start_command("stamp sleep hear")]
+    wait(50ms)
+    for event in events {
+      match event {
+        :launch(a, b, c) => launched.push(start_command("{a.name} {b.name} {c.name}"))
+        :pass(gap) => wait(gap * 100ms)
+        :kill(pick) => launched[Int(pick) % launched.size].signal(:kill)
+        :power_loss => power_loss()
+        :set_time_back(gap) => move_clock(gap * -100ms)
+      }
+    }
+
+    wait(2s)
+    kill()
+    expect_to_stamp_in_order()
+  })
+}
+
+test "stamps stay in order through any fault while processes overlap" {
+  in_empty_folder(() => {
+    expect run_command("stamp").exit_code == 0
+    simulate(() => {
+      both = [start_command("stamp sleep hear"), start_command("hear sleep stamp")]
+      for each in both { _ = each.wait_for_exit(10s) }
+    })
+
+    power_loss()
+    expect_to_stamp_in_order()
   })
 }
