@@ -35,6 +35,8 @@
     from exactly my limit ahead (rule 4), or from the latest possible time (rules 1 and 2).
 14. Moving on changes no other stamp: a call whose counter doesn't overflow gets the one that it always
     did from that state of my clock.
+15. With README.md's ceiling example, each of my node's stamps is later than all that it issued or
+    accepted before, however its processes overlap, crash or restart, if I keep its ceiling intact.
 
 ## Other rules
 - The limit is measured from the time that I supply alone, even after a recovery. So if my time jumps

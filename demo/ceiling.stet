@@ -10,50 +10,57 @@ import hlc/ceilings { Ceiling, CeilingClock, NeedsCeiling }
 const max_ahead = 250ms
 const reserve = 1s
 const file: Path = "oslo.ceiling"
+const lock_file: Path = "oslo.lock"
 
-fn start() -> CeilingClock<Text> {
+// The lock keeps the node's other processes waiting, so it has to last as long as the clock does.
+type Node { clock: CeilingClock<Text>, lock: io.Lock }
+
+fn start() -> Node {
+  lock = io.lock(lock_file)  // Until this returns, another process may raise the ceiling.
   contents = io.read(file) catch e {
     if e.reason is not :missing { fail e }
 
     // No ceiling was ever saved, so no stamp was ever issued.
-    return CeilingClock<Text>.new(HybridClock<Text>.new("oslo", max_ahead), reserve)
+    clock = CeilingClock<Text>.new(HybridClock<Text>.new("oslo", max_ahead), reserve)
+    return Node { clock, lock }
   }
 
   saved = json.decode<Ceiling>(contents)
   loop {
-    return CeilingClock<Text>.recover("oslo", max_ahead, reserve, saved, Clock.now()) catch e {
+    clock = CeilingClock<Text>.recover("oslo", max_ahead, reserve, saved, Clock.now()) catch e {
       Log.line("waiting: {e}")
       if tasks.sleep(reserve / 2) is not :woke { fail e }
       continue
     }
+
+    return Node { clock, lock }
   }
 }
 
-fn raise(edit clock: CeilingClock<Text>, offer: Ceiling) {
+fn raise(edit node: Node, offer: Ceiling) {
   io.save(file, json.encode(offer))  // It's on the disk when this returns.
-  clock.confirm(offer)
+  node.clock.confirm(offer)
 }
 
-fn stamp(edit clock: CeilingClock<Text>) -> Stamp<Text> {
+fn stamp(edit node: Node) -> Stamp<Text> {
   now = Clock.now()
-  if clock.offer(now) is some(offer) { raise(edit clock, offer) }
-  clock.tick(now)
+  if node.clock.offer(now) is some(offer) { raise(edit node, offer) }
+  node.clock.tick(now)
 }
 
-fn receive(edit clock: CeilingClock<Text>, peer: Stamp<Text>) -> Stamp<Text> {
+fn receive(edit node: Node, peer: Stamp<Text>) -> Stamp<Text> {
   now = Clock.now()
-  clock.receive(peer, now) catch NeedsCeiling(refusal) {
-    raise(edit clock, refusal.offer)
-    clock.receive(peer, now)
+  node.clock.receive(peer, now) catch NeedsCeiling(refusal) {
+    raise(edit node, refusal.offer)
+    node.clock.receive(peer, now)
   }
 }
 
+// However you stop this, the next run's stamps are later.
 fn main() {
-  var clock = start()
-  sent = stamp(edit clock)
-  before = receive(edit clock, Stamp { time: Clock.now() + 200ms, counter: 0, node: "lima" })
+  var node = start()
+  Console.print("{stamp(edit node)}")
 
-  clock = start()  // A crash: all that's left is the file.
-  after = stamp(edit clock)
-  Console.print("{sent < before < after}")  // true
+  peer = Stamp<Text> { time: Clock.now() + 200ms, counter: 0, node: "lima" }
+  Console.print("{receive(edit node, peer)}")
 }

@@ -27,13 +27,13 @@ type Step = stamp | hear | sleep | hang
 
 // A process whose arguments name its steps.
 fn take_steps() {
-  var clock = start()
+  var node = start()
   for word in Env.args() {
     match Step.from_name(word) else panic("a step") {
-      :stamp => Seen.note(stamp(edit clock))
+      :stamp => Seen.note(stamp(edit node))
       :hear => {
         peer = Stamp<Text> { time: Clock.now() + 240ms, counter: 0, node: "lima" }
-        reply = receive(edit clock, peer)
+        reply = receive(edit node, peer)
         Seen.note(peer)
         Seen.note(reply)
       }

@@ -1,5 +1,5 @@
 #!/bin/sh
-# Builds and runs each example in README.md, since those are what users copy.
+# Checks the examples in README.md, since those are what users copy. restarts.py runs the second.
 set -eu
 
 folder=tmp/readme
@@ -19,14 +19,6 @@ below_imports() { sed '1,/^import /d; /^import /d' "$1"; }
 below_imports demo/ceiling.stet > "$folder/tested"
 below_imports "$folder/example2.stet" | diff "$folder/tested" -
 
-for example in example1 example2; do
-  stet build "$folder/$example.stet" --dev -o "$folder/$example"
-
-  # The second run finds whatever the first one saved.
-  for run in first second; do
-    output=$(cd "$folder" && "./$example")
-    [ "$output" = true ] || { echo "the $run run of $example printed: $output"; exit 1; }
-  done
-done
-
-[ -s "$folder/oslo.ceiling" ] || { echo "no ceiling was saved"; exit 1; }
+stet build "$folder/example1.stet" --dev -o "$folder/example1"
+output=$("$folder/example1")
+[ "$output" = true ] || { echo "the first example printed: $output"; exit 1; }

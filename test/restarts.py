@@ -1,0 +1,85 @@
+#!/usr/bin/env python3
+"""Runs README.md's ceiling example as real processes, with real locks, kills and folders."""
+
+import re
+import subprocess
+import tempfile
+import time
+from datetime import datetime
+from pathlib import Path
+
+# This replaces the example's main with one that stamps, and then raises the ceiling late in its run.
+SLOW_MAIN = """
+fn main() {
+  var node = start()
+  io.write_stdout("{stamp(edit node)}\\n")
+  _ = tasks.sleep(900ms)
+  peer = Stamp<Text> { time: Clock.now() + 240ms, counter: 0, node: "lima" }
+  io.write_stdout("{receive(edit node, peer)}\\n")
+  _ = io.read_stdin()  // It runs until the test closes its input.
+}
+"""
+
+
+def build(source, program):
+    program.with_suffix(".stet").write_text(source)
+    subprocess.run(["stet", "build", f"{program}.stet", "--dev", "-o", program], check=True)
+    return program.resolve()
+
+
+def launch(program, folder):
+    pipe = subprocess.PIPE
+    return subprocess.Popen([program], cwd=folder, stdin=pipe, stdout=pipe, text=True)
+
+
+def parse(stamp):
+    moment, counter = re.fullmatch(r"(.*)Z#(\d+)@oslo\n?", stamp).groups()
+    return datetime.fromisoformat(moment), int(counter)
+
+
+def finish(process):
+    """Returns the stamps of a run of the example's own main, which has to succeed."""
+    stamps = [parse(line) for line in process.communicate(timeout=60)[0].splitlines()]
+    assert process.returncode == 0 and len(stamps) == 2 and stamps[0] < stamps[1], stamps
+    return stamps
+
+
+def restart(example, folder):
+    before = finish(launch(example, folder))
+    after = finish(launch(example, folder))
+    assert before[-1] < after[0], (before, after)
+    assert (folder / "oslo.ceiling").stat().st_size > 0
+
+
+def overlap(example, slow, folder, is_killed):
+    with launch(slow, folder) as old:
+        parse(old.stdout.readline())
+        with launch(example, folder) as new:
+            last = parse(old.stdout.readline())
+            if is_killed:
+                time.sleep(2)  # That's past any ceiling, so only the lock can keep it waiting.
+                is_waiting = new.poll() is None
+                old.kill()
+                assert is_waiting, "the new process ran beside the old one"
+            old.stdin.close()
+            first = finish(new)[0]
+    assert last < first, (last, first)
+
+
+def main(top):
+    source = re.findall(r"^```stet\n(.*?)^```$", Path("README.md").read_text(), re.S | re.M)[1]
+    source = source.replace("import local/", "import ")  # Inside the package, it has no scope.
+    example = build(source, top / "example")
+    slow = build(source[: source.index("fn main()")] + SLOW_MAIN, top / "slow")
+
+    def empty_folder():
+        return Path(tempfile.mkdtemp(dir=top)).resolve()
+
+    restart(example, empty_folder())
+    overlap(example, slow, empty_folder(), is_killed=False)
+    overlap(example, slow, empty_folder(), is_killed=True)
+
+
+Path("tmp").mkdir(exist_ok=True)
+with tempfile.TemporaryDirectory(dir="tmp", prefix="restarts_") as top:
+    main(Path(top))
