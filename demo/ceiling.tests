@@ -1,5 +1,7 @@
 // Each test runs the example's code as processes of one node, on a simulated machine.
-import server/scenarios { kill, move_clock, power_loss, run_command, start_command, wait }
+import server/scenarios {
+  kill, move_clock, power_loss, read_file, run_command, start_command, wait, write_file,
+}
 
 // Sees each stamp that the node issues or accepts, in whichever process.
 shared type Witness { stamps: List<Stamp<Text>> = [] }
@@ -25,10 +27,11 @@ with scenarios, Seen = Witness {}
 // What a process does once it has started. To `hear` is to accept a stamp that's 240 ms ahead.
 type Step = stamp | hear | sleep | hang
 
-// A process whose arguments name its steps.
+// A process whose arguments name its steps, and may include --new.
 fn take_steps() {
   var node = start()
   for word in Env.args() {
+    if word == "--new" { continue }
     match Step.from_name(word) else panic("a step") {
       :stamp => Seen.note(stamp(edit node))
       :hear => {
@@ -52,7 +55,7 @@ fn in_empty_folder(scene: fn()) { scenarios.run(process, autostart: false, scene
 
 test "a node that restarts stamps later than what it accepted before" {
   in_empty_folder(() => {
-    expect run_command("stamp sleep hear").exit_code == 0
+    expect run_command("--new stamp sleep hear").exit_code == 0
     expect run_command("stamp").exit_code == 0
     expect Seen.count() == 4 and Seen.out_of_order() == []
   })
@@ -60,7 +63,7 @@ test "a node that restarts stamps later than what it accepted before" {
 
 test "a process waits for the one before it to exit, and then stamps later" {
   in_empty_folder(() => {
-    first = start_command("stamp sleep hear")
+    first = start_command("--new stamp sleep hear")
     wait(50ms)
     expect Seen.count() == 1
     second = start_command("stamp")
@@ -72,7 +75,7 @@ test "a process waits for the one before it to exit, and then stamps later" {
 
 test "a process waits for as long as the one before it runs, and starts once that's killed" {
   in_empty_folder(() => {
-    first = start_command("hear hang")
+    first = start_command("--new hear hang")
     wait(50ms)
     expect Seen.count() == 2
     second = start_command("stamp")
@@ -99,7 +102,7 @@ type Events = List<Event> where it.size <= 12
 
 test "stamps stay in order however processes overlap, crash and restart" (events: Events) {
   in_empty_folder(() => {
-    var launched: List<scenarios.HostProcess> = [start_command("stamp sleep hear")]
+    var launched: List<scenarios.HostProcess> = [start_command("--new stamp sleep hear")]
     wait(50ms)
     for event in events {
       match event {
@@ -119,13 +122,42 @@ test "stamps stay in order however processes overlap, crash and restart" (events
 
 test "stamps stay in order through any fault while processes overlap" {
   in_empty_folder(() => {
-    expect run_command("stamp").exit_code == 0
+    expect run_command("--new stamp").exit_code == 0
     simulate(() => {
       both = [start_command("stamp sleep hear"), start_command("hear sleep stamp")]
       for each in both { _ = each.wait_for_exit(10s) }
     })
 
     power_loss()
+    expect_to_stamp_in_order()
+  })
+}
+
+test "with no ceiling, it refuses and says where it looked, until it's told that it's new" {
+  in_empty_folder(() => {
+    for _ in 0..2 {
+      refusal = run_command("stamp")
+      expect refusal.exit_code == 1 and Seen.count() == 0
+      expect refusal.stderr.contains("found no oslo.ceiling from /here")
+    }
+
+    expect run_command("--new stamp").exit_code == 0 and Seen.count() == 1
+  })
+}
+
+test "a node with a ceiling refuses to be new, and leaves that alone" {
+  in_empty_folder(() => {
+    expect run_command("--new stamp").exit_code == 0
+    saved = read_file("oslo.ceiling") else panic("a ceiling")
+    expect run_command("--new stamp").exit_code == 1 and Seen.count() == 1
+    expect read_file("oslo.ceiling") == saved
+    expect_to_stamp_in_order()
+  })
+}
+
+test "a ceiling that the first version of the example saved still works" {
+  in_empty_folder(() => {
+    write_file("oslo.ceiling", `{"time":"2020-01-01T00:00:00.000Z"}`)
     expect_to_stamp_in_order()
   })
 }
