@@ -1,6 +1,6 @@
 // Each test runs the example's code as processes of one node, on a simulated machine.
 import server/scenarios {
-  kill, move_clock, power_loss, read_file, run_command, start_command, wait, write_file,
+  kill, main_host, move_clock, power_loss, read_file, run_command, start_command, wait, write_file,
 }
 
 // Sees each stamp that the node issues or accepts, in whichever process.
@@ -158,6 +158,58 @@ test "a node with a ceiling refuses to be new, and leaves that alone" {
 test "a ceiling that the first version of the example saved still works" {
   in_empty_folder(() => {
     write_file("oslo.ceiling", `{"time":"2020-01-01T00:00:00.000Z"}`)
+    expect_to_stamp_in_order()
+  })
+}
+
+// What a process finds where the ceiling belongs.
+type Found = nothing | intact | empty | cut_short | folder | unreadable
+
+test "it stamps only from an intact ceiling, or as a new node with nothing in its place" {
+  (found, is_new) = (each(Found.all), each(false, true))
+  in_empty_folder(() => {
+    saved = json.encode(Ceiling { time: Clock.now() + 1s })
+    match found {
+      :nothing => {}
+      :intact | :unreadable => write_file("oslo.ceiling", saved)
+      :empty => write_file("oslo.ceiling", "")
+      :cut_short => write_file("oslo.ceiling", saved[..saved.size - 1])
+      :folder => write_file("oslo.ceiling/inside", saved)
+    }
+
+    before = read_file("oslo.ceiling")
+    if found is :unreadable {
+      main_host().edit_disk(disk => disk.denied.push("oslo.ceiling"))
+    }
+
+    run = run_command(if is_new { "--new stamp" } else { "stamp" })
+    main_host().edit_disk(disk => disk.denied.clear())
+
+    if found == (if is_new { Found.nothing } else { Found.intact }) {
+      expect run.exit_code == 0 and Seen.count() == 1
+    } else {
+      expect run.exit_code == 1 and Seen.count() == 0 and read_file("oslo.ceiling") == before
+    }
+  })
+}
+
+test "of two processes that are both told that the node is new, just one stamps" {
+  in_empty_folder(() => {
+    simulate(only: [], () => {
+      both = [start_command("--new stamp"), start_command("--new stamp")]
+      expect both.filter_map(each => each.wait_for_exit(1m)).sorted() == [0, 1]
+    })
+
+    expect Seen.count() == 1
+  })
+}
+
+test "whatever stops a new node's first run, it can be new again only if it issued nothing" {
+  in_empty_folder(() => {
+    _ = simulate(() => run_command("--new hear"))
+    power_loss()
+    has_stamped = Seen.count() > 0
+    if run_command("--new").exit_code == 0 { expect not has_stamped }
     expect_to_stamp_in_order()
   })
 }
