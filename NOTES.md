@@ -36,7 +36,11 @@
 14. Moving on changes no other stamp: a call whose counter doesn't overflow gets the one that it always
     did from that state of my clock.
 15. With README.md's ceiling example, each of my node's stamps is later than all that it issued or
-    accepted before, however its processes overlap, crash or restart, if I keep its ceiling intact.
+    accepted before, however its processes overlap, crash or restart, provided that I keep its ceiling
+    intact and only call it new when it is.
+16. The example refuses to start, and issues nothing, if it finds no ceiling and I haven't said that the
+    node is new, or if I've said so and it has one, which it leaves alone. It recovers from a ceiling
+    that any earlier version of the example saved.
 
 ## Other rules
 - The limit is measured from the time that I supply alone, even after a recovery. So if my time jumps
@@ -59,3 +63,5 @@
 - Confirming a ceiling that's no higher than my clock's changes nothing.
 - A recovered clock has the ceiling that I gave it and no last stamp. Its stamps are at least a
   microsecond past that ceiling, with counters that start from 0 as usual.
+- The example gives a new node a ceiling as soon as it starts, so I start it the ordinary way from then
+  on, even if it never stamped.

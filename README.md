@@ -71,10 +71,11 @@ A *ceiling* is a time that your stamps won't pass. A `CeilingClock` offers you o
 *reserve* ahead of its stamps. You save it and confirm it, and after a crash you recover from it.
 
 ```stet
+import error
 import io
 import json
 import tasks
-import local/hlc { HybridClock, Stamp }
+import local/hlc { Stamp }
 import local/hlc/ceilings { Ceiling, CeilingClock, NeedsCeiling }
 
 const max_ahead = 250ms
@@ -85,17 +86,21 @@ const lock_file: Path = "oslo.lock"
 // The lock keeps the node's other processes waiting, so it has to last as long as the clock does.
 type Node { clock: CeilingClock<Text>, lock: io.Lock }
 
-fn start() -> Node {
-  lock = io.lock(lock_file)  // Until this returns, another process may raise the ceiling.
-  contents = io.read(file) catch e {
-    if e.reason is not :missing { fail e }
-
-    // No ceiling was ever saved, so no stamp was ever issued.
-    clock = CeilingClock<Text>.new(HybridClock<Text>.new("oslo", max_ahead), reserve)
-    return Node { clock, lock }
+fn start(is_new: Bool) -> Node {
+  has_ceiling = io.exists(file)
+  if is_new and has_ceiling { fail error.other("the node isn't new, since it has {file}") }
+  if not is_new and not has_ceiling {
+    fail error.other("found no {file} from {io.real_path(".")}. If the node is new, pass --new")
   }
 
-  saved = json.decode<Ceiling>(contents)
+  lock = io.lock(lock_file)  // Until this returns, another process may save a ceiling.
+
+  // A new node has issued nothing, so it can recover from any time.
+  if is_new {
+    io.save_new(file, json.encode(Ceiling { time: Moment.epoch() }))
+  }
+
+  saved = json.decode<Ceiling>(io.read(file))
   loop {
     clock = CeilingClock<Text>.recover("oslo", max_ahead, reserve, saved, Clock.now()) catch e {
       Log.line("waiting: {e}")
@@ -126,9 +131,9 @@ fn receive(edit node: Node, peer: Stamp<Text>) -> Stamp<Text> {
   }
 }
 
-// However you stop this, the next run's stamps are later.
+// Pass --new the first time. However you stop it, the next run's stamps are later.
 fn main() {
-  var node = start()
+  var node = start(is_new: Env.args().any(arg => arg == "--new"))
   Console.print("{stamp(edit node)}")
 
   peer = Stamp<Text> { time: Clock.now() + 200ms, counter: 0, node: "lima" }
@@ -165,6 +170,10 @@ use, `stet needs src/main.stet --fix` allows the example's.
 - **Confirm only what's safely saved, and recover from the greatest ceiling that you saved,** whether or
   not you confirmed it. Always use `recover` for that: a new clock that's given the old ceiling by
   `confirm` can repeat stamps.
+- **Only say that a node is new the first time that you start it,** so keep `--new` out of whatever
+  restarts it. A missing ceiling may just be in another folder, or on a disk that isn't mounted, so without
+  `--new` the example refuses, and says where it looked. With `--new`, it refuses if there's a ceiling. If
+  a node's ceiling is lost, it still isn't new.
 - **Run one process at a time.** The example takes a lock before it reads the ceiling, and holds it until
   its `Node` is dropped or the process ends, however that happens. So a new process waits for the old one,
   and there's nothing to clean up after a crash. Don't remove the lock's file, or a second process could

@@ -1,7 +1,8 @@
 // README.md's ceiling example, which is here so that tests can reach it. test/readme.sh checks that
 // the two are the same below their imports.
 
-import hlc { HybridClock, Stamp }
+import error
+import hlc { Stamp }
 import io
 import json
 import tasks
@@ -15,17 +16,21 @@ const lock_file: Path = "oslo.lock"
 // The lock keeps the node's other processes waiting, so it has to last as long as the clock does.
 type Node { clock: CeilingClock<Text>, lock: io.Lock }
 
-fn start() -> Node {
-  lock = io.lock(lock_file)  // Until this returns, another process may raise the ceiling.
-  contents = io.read(file) catch e {
-    if e.reason is not :missing { fail e }
-
-    // No ceiling was ever saved, so no stamp was ever issued.
-    clock = CeilingClock<Text>.new(HybridClock<Text>.new("oslo", max_ahead), reserve)
-    return Node { clock, lock }
+fn start(is_new: Bool) -> Node {
+  has_ceiling = io.exists(file)
+  if is_new and has_ceiling { fail error.other("the node isn't new, since it has {file}") }
+  if not is_new and not has_ceiling {
+    fail error.other("found no {file} from {io.real_path(".")}. If the node is new, pass --new")
   }
 
-  saved = json.decode<Ceiling>(contents)
+  lock = io.lock(lock_file)  // Until this returns, another process may save a ceiling.
+
+  // A new node has issued nothing, so it can recover from any time.
+  if is_new {
+    io.save_new(file, json.encode(Ceiling { time: Moment.epoch() }))
+  }
+
+  saved = json.decode<Ceiling>(io.read(file))
   loop {
     clock = CeilingClock<Text>.recover("oslo", max_ahead, reserve, saved, Clock.now()) catch e {
       Log.line("waiting: {e}")
@@ -56,9 +61,9 @@ fn receive(edit node: Node, peer: Stamp<Text>) -> Stamp<Text> {
   }
 }
 
-// However you stop this, the next run's stamps are later.
+// Pass --new the first time. However you stop it, the next run's stamps are later.
 fn main() {
-  var node = start()
+  var node = start(is_new: Env.args().any(arg => arg == "--new"))
   Console.print("{stamp(edit node)}")
 
   peer = Stamp<Text> { time: Clock.now() + 200ms, counter: 0, node: "lima" }

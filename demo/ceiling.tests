@@ -29,7 +29,7 @@ type Step = stamp | hear | sleep | hang
 
 // A process whose arguments name its steps, and may include --new.
 fn take_steps() {
-  var node = start()
+  var node = start(is_new: Env.args().any(arg => arg == "--new"))
   for word in Env.args() {
     if word == "--new" { continue }
     match Step.from_name(word) else panic("a step") {

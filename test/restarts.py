@@ -11,7 +11,7 @@ from pathlib import Path
 # This replaces the example's main with one that stamps, and then raises the ceiling late in its run.
 SLOW_MAIN = """
 fn main() {
-  var node = start()
+  var node = start(is_new: true)
   io.write_stdout("{stamp(edit node)}\\n")
   _ = tasks.sleep(900ms)
   peer = Stamp<Text> { time: Clock.now() + 240ms, counter: 0, node: "lima" }
@@ -27,9 +27,9 @@ def build(source, program):
     return program.resolve()
 
 
-def launch(program, folder):
-    pipe = subprocess.PIPE
-    return subprocess.Popen([program], cwd=folder, stdin=pipe, stdout=pipe, text=True)
+def launch(program, folder, *args):
+    pipes = dict(stdin=subprocess.PIPE, stdout=subprocess.PIPE, stderr=subprocess.PIPE)
+    return subprocess.Popen([program, *args], cwd=folder, text=True, **pipes)
 
 
 def parse(stamp):
@@ -39,16 +39,31 @@ def parse(stamp):
 
 def finish(process):
     """Returns the stamps of a run of the example's own main, which has to succeed."""
-    stamps = [parse(line) for line in process.communicate(timeout=60)[0].splitlines()]
-    assert process.returncode == 0 and len(stamps) == 2 and stamps[0] < stamps[1], stamps
+    output, errors = process.communicate(timeout=60)
+    stamps = [parse(line) for line in output.splitlines()]
+    assert process.returncode == 0 and len(stamps) == 2 and stamps[0] < stamps[1], (output, errors)
     return stamps
 
 
-def restart(example, folder):
-    before = finish(launch(example, folder))
+def refusal(process):
+    output, errors = process.communicate(timeout=60)
+    assert process.returncode == 1 and output == "", (output, errors)
+    return errors
+
+
+def restart(example, folder, elsewhere):
+    before = finish(launch(example, folder, "--new"))
+    saved = (folder / "oslo.ceiling").read_bytes()
+
+    errors = refusal(launch(example, elsewhere))
+    assert "found no oslo.ceiling" in errors and str(elsewhere) in errors, errors
+    assert list(elsewhere.iterdir()) == []
+
+    assert "isn't new" in refusal(launch(example, folder, "--new"))
+    assert (folder / "oslo.ceiling").read_bytes() == saved
+
     after = finish(launch(example, folder))
     assert before[-1] < after[0], (before, after)
-    assert (folder / "oslo.ceiling").stat().st_size > 0
 
 
 def overlap(example, slow, folder, is_killed):
@@ -75,7 +90,7 @@ def main(top):
     def empty_folder():
         return Path(tempfile.mkdtemp(dir=top)).resolve()
 
-    restart(example, empty_folder())
+    restart(example, empty_folder(), elsewhere=empty_folder())
     overlap(example, slow, empty_folder(), is_killed=False)
     overlap(example, slow, empty_folder(), is_killed=True)
 
