@@ -3,8 +3,12 @@ import server/scenarios {
   kill, main_host, move_clock, power_loss, read_file, run_command, start_command, wait, write_file,
 }
 
-// Sees each stamp that the node issues or accepts, in whichever process.
-shared type Witness { stamps: List<Stamp<Text>> = [] }
+// Sees each stamp that the node issues or accepts, and keeps its offers, from whichever process.
+shared type Witness { stamps: List<Stamp<Text>> = [], kept: List<Ceiling> = [] }
+
+fn Witness.keep(edit self, offer: Ceiling) { @kept.push(offer) }
+
+fn Witness.offers(self) -> List<Ceiling> { @kept }
 
 fn Witness.note(edit self, seen: Stamp<Text>) { @stamps.push(seen) }
 
@@ -20,12 +24,13 @@ fn Witness.out_of_order(self) -> List<Stamp<Text>> {
   found
 }
 
-shared port Seen = Witness { note, count, out_of_order }
+shared port Seen = Witness { keep, offers, note, count, out_of_order }
 
 with scenarios, Seen = Witness {}
 
-// What a process does once it has started. To `hear` is to accept a stamp that's 240 ms ahead.
-type Step = stamp | hear | sleep | hang
+// What a process does once it has started. To `hear` is to accept a stamp that's 240 ms ahead, and
+// to `ask` is to keep an offer for later.
+type Step = stamp | hear | sleep | hang | ask | save_oldest | save_newest
 
 // A process whose arguments name its steps, and may include --new.
 fn take_steps() {
@@ -42,6 +47,9 @@ fn take_steps() {
       }
       :sleep => _ = tasks.sleep(900ms)
       :hang => _ = tasks.sleep(1h)
+      :ask => Seen.keep(node.clock.offer(Clock.now()) else continue)
+      :save_oldest => raise(edit node, Seen.offers().first() else continue)
+      :save_newest => raise(edit node, Seen.offers().last() else continue)
     }
   }
 }
@@ -50,6 +58,8 @@ fn process() -> u8 {
   take_steps() catch e { return io.report(1, "{e}") }
   0
 }
+
+fn saved_ceiling() -> Ceiling? { json.try_decode<Ceiling>(try read_file("oslo.ceiling")) }
 
 fn in_empty_folder(scene: fn()) { scenarios.run(process, autostart: false, scene) }
 
@@ -210,6 +220,19 @@ test "whatever stops a new node's first run, it can be new again only if it issu
     power_loss()
     has_stamped = Seen.count() > 0
     if run_command("--new").exit_code == 0 { expect not has_stamped }
+    expect_to_stamp_in_order()
+  })
+}
+
+test "an older offer that's saved late doesn't lower the ceiling, before or after a recovery" {
+  in_empty_folder(() => {
+    crashing = start_command("--new ask sleep ask save_newest save_oldest hear hang")
+    wait(1010ms)
+    [first, second] = Seen.offers() else panic("two offers")
+    expect first < second and saved_ceiling() == second and Seen.count() == 2
+
+    crashing.signal(:kill)
+    expect run_command("save_oldest").exit_code == 0 and saved_ceiling() == second
     expect_to_stamp_in_order()
   })
 }
