@@ -32,34 +32,45 @@ with scenarios, Seen = Witness {}
 // to `ask` is to keep an offer for later.
 type Step = stamp | hear | sleep | hang | ask | save_oldest | save_newest
 
-// A process whose arguments name its steps, and may include --new.
-fn take_steps() {
-  var node = start(is_new: Env.args().any(arg => arg == "--new"))
-  for word in Env.args() {
-    if word == "--new" { continue }
-    match Step.from_name(word) else panic("a step") {
-      :stamp => Seen.note(stamp(edit node))
-      :hear => {
-        peer = Stamp<Text> { time: Clock.now() + 240ms, counter: 0, node: "lima" }
-        reply = receive(edit node, peer)
-        Seen.note(peer)
-        Seen.note(reply)
-      }
-      :sleep => _ = tasks.sleep(900ms)
-      :hang => _ = tasks.sleep(1h)
-      :ask => Seen.keep(node.clock.offer(Clock.now()) else continue)
-      :save_oldest => raise(edit node, Seen.offers().first() else continue)
-      :save_newest => raise(edit node, Seen.offers().last() else continue)
+fn take_step(edit node: Node, step: Step) {
+  match step {
+    :stamp => Seen.note(stamp(edit node))
+    :hear => {
+      peer = Stamp<Text> { time: Clock.now() + 240ms, counter: 0, node: "lima" }
+      reply = receive(edit node, peer)
+      Seen.note(peer)
+      Seen.note(reply)
     }
+    :sleep => _ = tasks.sleep(900ms)
+    :hang => _ = tasks.sleep(1h)
+    :ask => Seen.keep(node.clock.offer(Clock.now()) else return)
+    :save_oldest => raise(edit node, Seen.offers().first() else return)
+    :save_newest => raise(edit node, Seen.offers().last() else return)
   }
 }
 
-fn process() -> u8 {
-  take_steps() catch e { return io.report(1, "{e}") }
-  0
+fn saved_ceiling() -> Ceiling {
+  json.try_decode<Ceiling>(read_file("oslo.ceiling") else "") else panic("a saved ceiling")
 }
 
-fn saved_ceiling() -> Ceiling? { json.try_decode<Ceiling>(try read_file("oslo.ceiling")) }
+// A process whose arguments name its steps, and may include --new. Like a server, it carries on
+// after a step has failed. No step of any test may lower the saved ceiling, even one that fails.
+fn process() -> u8 {
+  is_new = Env.args().any(arg => arg == "--new")
+  var node = start(is_new) catch e { return io.report(1, "{e}") }
+  var code: u8 = 0
+  for word in Env.args() {
+    if word == "--new" { continue }
+    before = saved_ceiling()
+    take_step(edit node, Step.from_name(word) else panic("a step")) catch e {
+      code = io.report(1, "{e}")
+    }
+
+    expect saved_ceiling() >= before
+  }
+
+  code
+}
 
 fn in_empty_folder(scene: fn()) { scenarios.run(process, autostart: false, scene) }
 
@@ -233,6 +244,35 @@ test "an older offer that's saved late doesn't lower the ceiling, before or afte
 
     crashing.signal(:kill)
     expect run_command("save_oldest").exit_code == 0 and saved_ceiling() == second
+    expect_to_stamp_in_order()
+  })
+}
+
+type Steps = List<Step> where it.size <= 8
+
+fn words(steps: [Step]) -> Text { steps.map(step => step.name).join(" ") }
+
+test "no order of saves lowers the ceiling, whichever process got the offers" (
+  before: Steps,
+  after: Steps,
+) {
+  in_empty_folder(() => {
+    for arguments in ["--new ask sleep {words(before)}", words(after)] {
+      running = start_command(arguments)
+      if running.wait_for_exit(10s) is some(code) { expect code == 0 } else { kill() }
+    }
+
+    expect_to_stamp_in_order()
+  })
+}
+
+// A save that fails may still have replaced the file, and that may not be on the disk yet.
+test "after a save that fails, no other lowers the ceiling or confirms one that could be lost" {
+  again = each("save_oldest", "save_newest")
+  in_empty_folder(() => {
+    expect run_command("--new").exit_code == 0
+    _ = simulate(() => run_command("ask sleep ask save_newest {again} hear"))
+    power_loss()
     expect_to_stamp_in_order()
   })
 }
