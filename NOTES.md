@@ -41,6 +41,7 @@
 16. The example refuses to start, and issues nothing, if it finds no ceiling and I haven't said that the
     node is new, or if I've said so and it has one, which it leaves alone. It recovers from a ceiling
     that any earlier version of the example saved.
+17. The example never lowers a saved ceiling, in whatever order I save its offers.
 
 ## Other rules
 - The limit is measured from the time that I supply alone, even after a recovery. So if my time jumps
@@ -65,3 +66,5 @@
   microsecond past that ceiling, with counters that start from 0 as usual.
 - The example gives a new node a ceiling as soon as it starts, so I start it the ordinary way from then
   on, even if it never stamped.
+- If its ceiling is removed or damaged while the example runs, each call that has to save fails, since it
+  can't tell whether the save would lower it.

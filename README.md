@@ -86,6 +86,8 @@ const lock_file: Path = "oslo.lock"
 // The lock keeps the node's other processes waiting, so it has to last as long as the clock does.
 type Node { clock: CeilingClock<Text>, lock: io.Lock }
 
+fn read_ceiling() -> Ceiling { json.decode<Ceiling>(io.read(file)) }
+
 fn start(is_new: Bool) -> Node {
   has_ceiling = io.exists(file)
   if is_new and has_ceiling { fail error.other("the node isn't new, since it has {file}") }
@@ -100,7 +102,7 @@ fn start(is_new: Bool) -> Node {
     io.save_new(file, json.encode(Ceiling { time: Moment.epoch() }))
   }
 
-  saved = json.decode<Ceiling>(io.read(file))
+  saved = read_ceiling()
   loop {
     clock = CeilingClock<Text>.recover("oslo", max_ahead, reserve, saved, Clock.now()) catch e {
       Log.line("waiting: {e}")
@@ -113,7 +115,8 @@ fn start(is_new: Bool) -> Node {
 }
 
 fn raise(edit node: Node, offer: Ceiling) {
-  io.save(file, json.encode(offer))  // It's on the disk when this returns.
+  // An offer that comes late mustn't lower the ceiling. It's on the disk when this returns.
+  io.save(file, json.encode(max(offer, read_ceiling())))
   node.clock.confirm(offer)
 }
 
@@ -178,10 +181,12 @@ use, `stet needs src/main.stet --fix` allows the example's.
   its `Node` is dropped or the process ends, however that happens. So a new process waits for the old one,
   and there's nothing to clean up after a crash. Don't remove the lock's file, or a second process could
   get in. A process that takes no lock, such as an older build of yours, has to be stopped first.
+- **Never lower the saved ceiling.** An offer that was kept for a while may be below it, so the example
+  saves the greater of the two. It goes by the file and not by `clock.ceiling`, and saves even if the file
+  is high enough, since a save that failed may have replaced the file without reaching the disk.
 - **Have one task do the saving.** Tasks can share the clock, as in
   `shared port Stamps = CeilingClock<Int> { offer, confirm, tick, receive }`. But if two save to one
-  file, the lower ceiling can land last, and so can an offer from a refusal that was kept for a while.
-  The saver should skip any offer that's no higher than the one that it last saved.
+  file, the lower ceiling can land last, even if each reads the file first.
 - **To move a running node to a ceiling,** pass its resumed clock to `CeilingClock.new`. Until you've saved
   one of that clock's offers, keep your saved stamp, and restart from that. An older ceiling says nothing
   about stamps that were issued without one.

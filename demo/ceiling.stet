@@ -16,6 +16,8 @@ const lock_file: Path = "oslo.lock"
 // The lock keeps the node's other processes waiting, so it has to last as long as the clock does.
 type Node { clock: CeilingClock<Text>, lock: io.Lock }
 
+fn read_ceiling() -> Ceiling { json.decode<Ceiling>(io.read(file)) }
+
 fn start(is_new: Bool) -> Node {
   has_ceiling = io.exists(file)
   if is_new and has_ceiling { fail error.other("the node isn't new, since it has {file}") }
@@ -30,7 +32,7 @@ fn start(is_new: Bool) -> Node {
     io.save_new(file, json.encode(Ceiling { time: Moment.epoch() }))
   }
 
-  saved = json.decode<Ceiling>(io.read(file))
+  saved = read_ceiling()
   loop {
     clock = CeilingClock<Text>.recover("oslo", max_ahead, reserve, saved, Clock.now()) catch e {
       Log.line("waiting: {e}")
@@ -43,7 +45,8 @@ fn start(is_new: Bool) -> Node {
 }
 
 fn raise(edit node: Node, offer: Ceiling) {
-  io.save(file, json.encode(offer))  // It's on the disk when this returns.
+  // An offer that comes late mustn't lower the ceiling. It's on the disk when this returns.
+  io.save(file, json.encode(max(offer, read_ceiling())))
   node.clock.confirm(offer)
 }
 

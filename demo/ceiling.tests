@@ -1,6 +1,7 @@
 // Each test runs the example's code as processes of one node, on a simulated machine.
 import server/scenarios {
-  kill, main_host, move_clock, power_loss, read_file, run_command, start_command, wait, write_file,
+  kill, main_host, move_clock, power_loss, read_file, remove_file, run_command, start_command, wait,
+  write_file,
 }
 
 // Sees each stamp that the node issues or accepts, and keeps its offers, from whichever process.
@@ -274,5 +275,18 @@ test "after a save that fails, no other lowers the ceiling or confirms one that 
     _ = simulate(() => run_command("ask sleep ask save_newest {again} hear"))
     power_loss()
     expect_to_stamp_in_order()
+  })
+}
+
+fn stamp_without_ceiling() -> u8 {
+  var node = start(is_new: true) catch e { panic("{e}") }
+  remove_file("oslo.ceiling")
+  expect stamp(edit node) fails io.Error { reason: :missing, .. }
+  0
+}
+
+test "a running node whose ceiling has gone doesn't save another, which could be lower" {
+  scenarios.run(stamp_without_ceiling, autostart: false, () => {
+    expect run_command("").exit_code == 0 and read_file("oslo.ceiling") is none
   })
 }
