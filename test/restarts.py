@@ -81,6 +81,18 @@ def overlap(example, slow, folder, is_killed):
     assert last < first, (last, first)
 
 
+def linked(example, slow, folder, elsewhere):
+    """A link to the ceiling can't let a second process in, and a link to its folder works."""
+    (elsewhere / "oslo.ceiling").symlink_to(folder / "oslo.ceiling")
+    (elsewhere / "folder").symlink_to(folder)
+    with launch(slow, folder) as old:
+        parse(old.stdout.readline())
+        assert "is a link" in refusal(launch(example, elsewhere))
+        last = parse(old.stdout.readline())
+    first = finish(launch(example, elsewhere / "folder"))[0]
+    assert last < first, (last, first)
+
+
 def main(top):
     source = re.findall(r"^```stet\n(.*?)^```$", Path("README.md").read_text(), re.S | re.M)[1]
     source = source.replace("import local/", "import ")  # Inside the package, it has no scope.
@@ -93,6 +105,7 @@ def main(top):
     restart(example, empty_folder(), elsewhere=empty_folder())
     overlap(example, slow, empty_folder(), is_killed=False)
     overlap(example, slow, empty_folder(), is_killed=True)
+    linked(example, slow, empty_folder(), elsewhere=empty_folder())
 
 
 Path("tmp").mkdir(exist_ok=True)
