@@ -40,7 +40,7 @@
     intact and only call it new when it is.
 16. The example refuses to start, and issues nothing, if it finds no ceiling and I haven't said that the
     node is new, or if I've said so and it has one, which it leaves alone. It recovers from a ceiling
-    that any earlier version of the example saved.
+    that any earlier version of the example saved, though not through a link to the file (rule 15).
 17. The example never lowers a saved ceiling, in whatever order I save its offers.
 
 ## Other rules

@@ -89,9 +89,12 @@ type Node { clock: CeilingClock<Text>, lock: io.Lock }
 fn read_ceiling() -> Ceiling { json.decode<Ceiling>(io.read(file)) }
 
 fn start(is_new: Bool) -> Node {
-  has_ceiling = io.exists(file)
-  if is_new and has_ceiling { fail error.other("the node isn't new, since it has {file}") }
-  if not is_new and not has_ceiling {
+  if io.stat_no_follow(file) is some(found) {
+    if is_new { fail error.other("the node isn't new, since it has {file}") }
+    if found.kind is :link {
+      fail error.other("{file} is a link. Start where the file really is")
+    }
+  } else if not is_new {
     fail error.other("found no {file} from {io.real_path(".")}. If the node is new, pass --new")
   }
 
@@ -179,8 +182,10 @@ use, `stet needs src/main.stet --fix` allows the example's.
   a node's ceiling is lost, it still isn't new.
 - **Run one process at a time.** The example takes a lock before it reads the ceiling, and holds it until
   its `Node` is dropped or the process ends, however that happens. So a new process waits for the old one,
-  and there's nothing to clean up after a crash. Don't remove the lock's file, or a second process could
-  get in. A process that takes no lock, such as an older build of yours, has to be stopped first.
+  and there's nothing to clean up after a crash. Keep the lock's file beside the ceiling, and don't remove
+  it, or a second process could get in. The example refuses a ceiling that's a symbolic link for the same
+  reason, so link its folder instead. A process that takes no lock, such as an older build of yours, has
+  to be stopped first.
 - **Never lower the saved ceiling.** An offer that was kept for a while may be below it, so the example
   saves the greater of the two. It goes by the file and not by `clock.ceiling`, and saves even if the file
   is high enough, since a save that failed may have replaced the file without reaching the disk.

@@ -19,9 +19,12 @@ type Node { clock: CeilingClock<Text>, lock: io.Lock }
 fn read_ceiling() -> Ceiling { json.decode<Ceiling>(io.read(file)) }
 
 fn start(is_new: Bool) -> Node {
-  has_ceiling = io.exists(file)
-  if is_new and has_ceiling { fail error.other("the node isn't new, since it has {file}") }
-  if not is_new and not has_ceiling {
+  if io.stat_no_follow(file) is some(found) {
+    if is_new { fail error.other("the node isn't new, since it has {file}") }
+    if found.kind is :link {
+      fail error.other("{file} is a link. Start where the file really is")
+    }
+  } else if not is_new {
     fail error.other("found no {file} from {io.real_path(".")}. If the node is new, pass --new")
   }
 
