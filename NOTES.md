@@ -51,7 +51,8 @@
 - If my clock is already beyond the limit, because my time went back or I resumed from further ahead,
   a full counter moves on, and my time then takes a microsecond longer to catch up. One that's exactly
   at the limit is refused even if my time has gone back, since my clock doesn't remember earlier times.
-- My own time is trusted, however far it jumps.
+- My own time is trusted, however far it jumps. The only way to stamp near the right time before that
+  catches up is as a new node, whose stamps needn't be later than the old one's.
 - An identifier that holds a NaN is refused, even in a stamp that an earlier version saved.
 - A reserve can't be negative.
 - An offer is the time that the stamp needs plus the reserve, or the latest possible time if the sum

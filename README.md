@@ -61,7 +61,8 @@ or bytes, and it's a panic to build such a stamp or to start a clock with one.
   how far ahead it was, and `CounterOverflow` gives the full counter's time. You needn't wait for that
   time: an overflow at the limit is over once `now` is a microsecond later.
 - **Your own time is trusted.** If you once supply a time far in the future, your stamps stay there,
-  and peers refuse them, until real time catches up.
+  and peers refuse them, until real time catches up. To stamp sooner, see
+  [After a wrong time](#after-a-wrong-time).
 - **Peers aren't authenticated.** One that sends a full or nearly full counter usually just costs you a
   microsecond. But if its stamp is exactly `max_ahead` ahead, your events can fail until `now` changes,
   and it can do that again by sending more. With a limit of zero, a full counter at `now` is refused.
@@ -80,6 +81,7 @@ import local/hlc/ceilings { Ceiling, CeilingClock, NeedsCeiling }
 
 const max_ahead = 250ms
 const reserve = 1s
+const id = "oslo"
 const file: Path = "oslo.ceiling"
 const lock_file: Path = "oslo.lock"
 
@@ -107,7 +109,7 @@ fn start(is_new: Bool) -> Node {
 
   saved = read_ceiling()
   loop {
-    clock = CeilingClock<Text>.recover("oslo", max_ahead, reserve, saved, Clock.now()) catch e {
+    clock = CeilingClock<Text>.recover(id, max_ahead, reserve, saved, Clock.now()) catch e {
       Log.line("waiting: {e}")
       if tasks.sleep(reserve / 2) is not :woke { fail e }
       continue
@@ -168,7 +170,7 @@ use, `stet needs src/main.stet --fix` allows the example's.
   plus `max_ahead` after the crash, and the time that you were down counts towards it. It's longer by as
   much as your time has gone back, or as a stamp that you resumed from was beyond the limit, and by a
   microsecond if a stamp then moved on. Asking trusts your time too, so if you save an offer that's a
-  year ahead, you wait a year.
+  year ahead, that node can't recover for a year. The next section has the way out.
 - **If your time was lost in the crash,** and starts again from 1970, say, recovery is refused until the
   time has been set. Keep trying, and don't fall back on a new clock, which could repeat stamps. If the
   time goes back after you've recovered, your stamps stay past the old ceiling, but you refuse peers
@@ -179,7 +181,7 @@ use, `stet needs src/main.stet --fix` allows the example's.
 - **Only say that a node is new the first time that you start it,** so keep `--new` out of whatever
   restarts it. A missing ceiling may just be in another folder, or on a disk that isn't mounted, so without
   `--new` the example refuses, and says where it looked. With `--new`, it refuses if there's a ceiling. If
-  a node's ceiling is lost, it still isn't new.
+  a node's ceiling is lost, it still isn't new, so give the machine a new identifier, as in the next section.
 - **Run one process at a time.** The example takes a lock before it reads the ceiling, and holds it until
   its `Node` is dropped or the process ends, however that happens. So a new process waits for the old one,
   and there's nothing to clean up after a crash. Keep the lock's file beside the ceiling, and don't remove
@@ -195,6 +197,26 @@ use, `stet needs src/main.stet --fix` allows the example's.
 - **To move a running node to a ceiling,** pass its resumed clock to `CeilingClock.new`. Until you've saved
   one of that clock's offers, keep your saved stamp, and restart from that. An older ceiling says nothing
   about stamps that were issued without one.
+
+## After a wrong time
+Say your machine's time was briefly a year ahead. Once it's corrected, peers refuse the node's stamps, and
+recovery from its ceiling is refused, for a year. Don't lower or remove the ceiling, call the node new, or
+resume from an older stamp, since it could then repeat stamps. To stamp today, make the machine a new node:
+
+1. Correct the time, and stop all of the old node's processes.
+2. Choose an identifier that no node has ever used, such as "oslo-2".
+3. Start it as new, with a ceiling of its own. In the example, change `id`, `file` and `lock_file`, and pass
+   `--new` once. With no ceiling, use `HybridClock.new`. Don't resume or recover from what the old node saved.
+4. Keep the old ceiling, or the old last stamp. That identifier can only be used again by starting from it.
+
+No stamp is repeated, since the identifiers differ. All nodes still agree on one order, and the new node's
+stamps increase, and are later than all that it accepts. **You give up the order between the two nodes:**
+- **The machine's new stamps needn't be later than those that it issued or accepted before.** For a year,
+  they sort before the ones from the wrong time. Where the greatest stamp wins, a write with one of those
+  beats every newer write, so find such writes and stamp them again.
+- **A cause from before the change can sort after its effect.** For the old node's good stamps, you can
+  prevent that by passing the greatest to the new node's `receive` before it stamps anything else. Those from
+  the wrong time are refused as `TooFarAhead`, by the new node too.
 
 ## What's proved
 The proofs are for Int, F64 and Text identifiers, and for one record, which has a Text and a number.

@@ -212,6 +212,25 @@ test "the latest possible ceiling can't be recovered from, but the one before it
   expect clock.tick(at(-latest)) == stamp(latest, 0)
 }
 
+test "after a time a year ahead, a new identifier stamps today, but before the old one's stamps" {
+  year = (365 * 24h).micros()
+  var before = new_clock(), peer = HybridClock<Text>.new("peer", max_ahead: 500us)
+  before.confirm(ceiling(year + 1000))
+  good = before.receive(stamp(10_400, 0, "peer"), at(10_000))
+  wrong = before.tick(at(year))
+
+  now = at(10_100)
+  expect peer.receive(before.tick(now), now) fails TooFarAhead { .. }
+  expect recovered_clock(year + 1000, now: 10_100) fails TooSoonToRecover { .. }
+
+  var after = CeilingClock<Text>.new(HybridClock<Text>.new("me-2", 500us), reserve: 1000us)
+  after.confirm(ceiling(11_100))
+  today = after.tick(now)
+  expect peer.receive(today, now) > today
+  expect today < good < after.receive(good, now) < wrong
+  expect after.receive(wrong, now) fails TooFarAhead { .. }
+}
+
 expect "{TooSoonToRecover { time: at(11_000) }}"
   == "the clock can't recover until the time is past 1970-01-01T00:00:00.011Z"
 

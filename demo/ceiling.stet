@@ -10,6 +10,7 @@ import hlc/ceilings { Ceiling, CeilingClock, NeedsCeiling }
 
 const max_ahead = 250ms
 const reserve = 1s
+const id = "oslo"
 const file: Path = "oslo.ceiling"
 const lock_file: Path = "oslo.lock"
 
@@ -37,7 +38,7 @@ fn start(is_new: Bool) -> Node {
 
   saved = read_ceiling()
   loop {
-    clock = CeilingClock<Text>.recover("oslo", max_ahead, reserve, saved, Clock.now()) catch e {
+    clock = CeilingClock<Text>.recover(id, max_ahead, reserve, saved, Clock.now()) catch e {
       Log.line("waiting: {e}")
       if tasks.sleep(reserve / 2) is not :woke { fail e }
       continue

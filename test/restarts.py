@@ -33,7 +33,7 @@ def launch(program, folder, *args):
 
 
 def parse(stamp):
-    moment, counter = re.fullmatch(r"(.*)Z#(\d+)@oslo\n?", stamp).groups()
+    moment, counter = re.fullmatch(r"(.*)Z#(\d+)@oslo(?:-2)?\n?", stamp).groups()
     return datetime.fromisoformat(moment), int(counter)
 
 
@@ -93,11 +93,20 @@ def linked(example, slow, folder, elsewhere):
     assert last < first, (last, first)
 
 
+def new_identifier(renamed, folder):
+    """README.md's way out of a wrong time stamps at once, and leaves the old ceiling alone."""
+    ahead = '{"time":"9000-01-01T00:00:00.000Z"}'
+    (folder / "oslo.ceiling").write_text(ahead)
+    first = finish(launch(renamed, folder, "--new"))[0]
+    assert first[0].year < 9000 and (folder / "oslo.ceiling").read_text() == ahead
+
+
 def main(top):
     source = re.findall(r"^```stet\n(.*?)^```$", Path("README.md").read_text(), re.S | re.M)[1]
     source = source.replace("import local/", "import ")  # Inside the package, it has no scope.
     example = build(source, top / "example")
     slow = build(source[: source.index("fn main()")] + SLOW_MAIN, top / "slow")
+    renamed = build(source.replace('"oslo', '"oslo-2'), top / "renamed")
 
     def empty_folder():
         return Path(tempfile.mkdtemp(dir=top)).resolve()
@@ -106,6 +115,7 @@ def main(top):
     overlap(example, slow, empty_folder(), is_killed=False)
     overlap(example, slow, empty_folder(), is_killed=True)
     linked(example, slow, empty_folder(), elsewhere=empty_folder())
+    new_identifier(renamed, empty_folder())
 
 
 Path("tmp").mkdir(exist_ok=True)
