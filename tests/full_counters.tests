@@ -128,3 +128,19 @@ test "a stamp moves on to the latest possible time, and not from it" {
     time: at(latest),
   }
 }
+
+test "an overflow at the limit says so, and names no wait" {
+  text =
+    "the clock's counter is full at 1970-01-01T00:00:00.010500Z, which is exactly max_ahead ahead"
+  var plain = new_clock(), capped = under_ceiling(new_clock(), 11_000)
+  expect plain.receive(peer(10_500, top), at(10_000)) fails CounterOverflow(e) and "{e}" == text
+  expect capped.receive(peer(10_500, top), at(10_000)) fails CounterOverflow(e) and "{e}" == text
+  expect plain.receive(peer(10_500, top), at(10_001)) == stamp(10_501, 0)
+  expect capped.receive(peer(10_500, top), at(10_001)) == stamp(10_501, 0)
+}
+
+test "an overflow at the latest possible time says so, even if that's also at the limit" {
+  expect full_clock(latest).tick(at(each(10_000, latest - 500))) fails e
+    and "{e}"
+      == "the clock's counter is full at +020237-04-25T10:45:03.423488Z, which is the latest possible time"
+}
