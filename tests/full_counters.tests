@@ -144,3 +144,26 @@ test "an overflow at the latest possible time says so, even if that's also at th
     and "{e}"
       == "the clock's counter is full at +020237-04-25T10:45:03.423488Z, which is the latest possible time"
 }
+
+// Times at both ends and in the middle, where a full counter is often exactly at the limit.
+type Near = Int where -3 <= it <= 3
+type SmallLimit = Int where 0 <= it <= 3
+
+test "every overflow's text gives a reason that's true" (
+  saved: Near,
+  supplied: Near,
+  limit: SmallLimit,
+) {
+  base = each(3 - latest, 0, latest - 3)
+  (full, now, max_ahead) = (base + saved, at(base + supplied), limit * 1us)
+  var clock = HybridClock<Text>.resume("me", max_ahead, stamp(full, top))
+  _ = clock.tick(now) catch refusal {
+    reason = if full == latest { "the latest possible time" } else { "exactly max_ahead ahead" }
+    expect "{refusal}" == "the clock's counter is full at {at(full)}, which is {reason}"
+    if full == latest {
+      expect clock.tick(at(latest)) fails CounterOverflow { .. }
+    } else {
+      expect at(full) - now == max_ahead and clock.tick(now + 1us) > stamp(full, top)
+    }
+  }
+}
