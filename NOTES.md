@@ -51,6 +51,8 @@
 - If my clock is already beyond the limit, because my time went back or I resumed from further ahead,
   a full counter moves on, and my time then takes a microsecond longer to catch up. One that's exactly
   at the limit is refused even if my time has gone back, since my clock doesn't remember earlier times.
+- An overflow's text names no wait. It says that the counter is full at a time that's exactly `max_ahead`
+  ahead, or that's the latest possible, and gives the second reason when both are true.
 - My own time is trusted, however far it jumps. The only way to stamp near the right time before that
   catches up is as a new node, whose stamps needn't be later than the old one's.
 - An identifier that holds a NaN is refused, even in a stamp that an earlier version saved.

@@ -42,7 +42,11 @@ pub data CounterOverflow { time: Moment }
 
 CounterOverflow is Shown {
   fn text(self) -> LogLine {
-    "the clock's counter has run out until the time is past {@time}"
+    if @time + 1us == @time {  // A sum stops at the latest possible time.
+      "the clock's counter is full at {@time}, which is the latest possible time"
+    } else {
+      "the clock's counter is full at {@time}, which is exactly max_ahead ahead"
+    }
   }
 }
 

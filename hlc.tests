@@ -103,7 +103,7 @@ test "the counter goes up by one at every power of two" {
 }
 
 expect "{CounterOverflow { time: at(10) }}"
-  == "the clock's counter has run out until the time is past 1970-01-01T00:00:00.010Z"
+  == "the clock's counter is full at 1970-01-01T00:00:00.010Z, which is exactly max_ahead ahead"
 
 // The peer's identifier sorts on either side of ours, and makes no difference.
 fn reply_to(ms: Int, counter: u32, now: Int) -> Stamp<Text> {
