@@ -1,11 +1,7 @@
 # Notes
 
 ## Open questions about the spec
-- **May a full counter move a stamp a microsecond beyond my limit?** I asked for every full counter to
-  move on, but rule 4 and SPEC.md keep stamps within the limit, so for now they win. A full counter
-  that's exactly my limit ahead is still refused as an overflow, until my time moves on by a
-  microsecond. With a limit of 500, at 10,000, that's 10,500#4,294,967,295. To have a stamp there too,
-  I'd have to allow rule 4 that microsecond, and peers with my time and limit would refuse the stamp.
+None.
 
 ## Rules that must always hold
 1. Each of my node's stamps is later than its last, even if my time jumps backwards or I resume from
@@ -32,7 +28,9 @@
     ahead of my time.
 13. A stamp whose counter would overflow, whether mine or the peer's, moves on to the next microsecond
     with counter 0, so it's later than my last one and than the one that I received. It can't move on
-    from exactly my limit ahead (rule 4), or from the latest possible time (rules 1 and 2).
+    from the latest possible time (rules 1 and 2), or from exactly my limit ahead, where the limit wins
+    (rule 4). That stays an overflow until my time moves on: with a limit of 500, 10,500#4,294,967,295 is
+    refused at 10,000, and accepted at 10,001.
 14. Moving on changes no other stamp: a call whose counter doesn't overflow gets the one that it always
     did from that state of my clock.
 15. With README.md's ceiling example, each of my node's stamps is later than all that it issued or
