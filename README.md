@@ -180,8 +180,9 @@ use, `stet needs src/main.stet --fix` allows the example's.
   `confirm` can repeat stamps.
 - **Only say that a node is new the first time that you start it,** so keep `--new` out of whatever
   restarts it. A missing ceiling may just be in another folder, or on a disk that isn't mounted, so without
-  `--new` the example refuses, and says where it looked. With `--new`, it refuses if there's a ceiling. If
-  a node's ceiling is lost, it still isn't new, so give the machine a new identifier, as in the next section.
+  `--new` the example refuses, and says where it looked. With `--new`, it refuses if there's a ceiling. A
+  node that has ever stamped isn't new, even if it has no ceiling. If its ceiling is lost for good, give the
+  machine a new identifier, as in the next section.
 - **Run one process at a time.** The example takes a lock before it reads the ceiling, and holds it until
   its `Node` is dropped or the process ends, however that happens. So a new process waits for the old one,
   and there's nothing to clean up after a crash. Keep the lock's file beside the ceiling, and don't remove
@@ -301,10 +302,14 @@ keeping it safe, and recovering from the greatest, are up to you.
   stamps, one for each of Int, Text and a record. It also tries some that are cut short or out of range.
   ceilings.tests holds those of three ceilings.
 - **That an identifier with a NaN is refused.** It's checked at run time, and the proofs rely on that.
+- **The ceiling example,** including that its stamps stay in order and that it never lowers the saved
+  ceiling. demo/ceiling.tests runs its code as simulated processes that overlap, are killed, lose power and
+  meet disk faults, and test/restarts.py runs it as real ones. It relies on the disk's syncs and locks.
 - **Sharing a clock between tasks,** and how stamps and failures are printed.
 
 Three clocks that exchange stamps and restart are also compared with a model (tests/network.tests),
-and so is one that crashes under a ceiling (tests/crashes.tests). test/readme.sh runs the examples above.
+and so is one that crashes under a ceiling (tests/crashes.tests). test/readme.sh runs the first example
+above, and checks that demo/ceiling.stet is the second.
 
 A negative limit or reserve is checked at run time, by a panic, so make one that comes from outside with
 `Limit.of(duration)` or `Reserve.of(duration)`, which return none.
