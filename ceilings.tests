@@ -1,31 +1,13 @@
-// Times are in microseconds.
 import bytes
-import codec
 import json
 import sim
-import tasks
-
-const latest = 1 << 59
-const top: u32 = 0xffff_ffff
-
-fn at(micros: Int) -> Moment { Moment.checked_from_micros(micros) else panic("a Moment") }
-
-fn ceiling(micros: Int) -> Ceiling { Ceiling { time: at(micros) } }
-
-fn stamp(micros: Int, counter: u32, node: Str = "me") -> Stamp<Text> {
-  Stamp { time: at(micros), counter, node }
-}
-
-fn new_clock(reserve: Reserve = 1000us) -> CeilingClock<Text> {
-  CeilingClock<Text>.new(HybridClock<Text>.new("me", max_ahead: 500us), reserve)
-}
-
-fn resumed_clock(saved: Stamp<Text>) -> CeilingClock<Text> {
-  CeilingClock<Text>.new(HybridClock<Text>.resume("me", max_ahead: 500us, saved), reserve: 1000us)
+import ./tests/helpers {
+  at, ceiling, from_hex, latest, new_clock, panics, recovered_clock, resumed_clock, stamp, top,
+  under_ceiling,
 }
 
 test "a clock issues nothing until a ceiling is confirmed, and then stamps up to its time" {
-  var clock = new_clock()
+  var clock = under_ceiling(new_clock(), confirmed: none)
   expect clock.offer(at(10_000)) == ceiling(11_000)
   expect clock.ceiling is none
   expect clock.tick(at(10_000)) fails NeedsCeiling { offer: ceiling(11_000) }
@@ -39,16 +21,14 @@ test "a clock issues nothing until a ceiling is confirmed, and then stamps up to
 }
 
 test "confirming a ceiling that's no higher changes nothing" {
-  var clock = new_clock()
-  clock.confirm(ceiling(11_600))
+  var clock = under_ceiling(new_clock(), confirmed: 11_600)
   clock.confirm(ceiling(each(11_500, 11_600)))
   expect clock.ceiling == ceiling(11_600)
   expect clock.tick(at(11_600)) == stamp(11_600, 0)
 }
 
 test "a distant peer and an overflow are reported ahead of the ceiling" {
-  var clock = new_clock()
-  clock.confirm(ceiling(11_000))
+  var clock = under_ceiling(new_clock(), confirmed: 11_000)
   now = at(10_800)
   expect clock.receive(stamp(11_301, 0, "peer"), now) fails TooFarAhead {
     ahead: 501us,
@@ -64,21 +44,21 @@ test "a distant peer and an overflow are reported ahead of the ceiling" {
 }
 
 test "a local event's overflow is reported even with no ceiling confirmed" {
-  var clock = resumed_clock(stamp(50_000, top))
+  var clock = under_ceiling(resumed_clock(stamp(50_000, top)), confirmed: none)
   expect clock.tick(at(49_500)) fails CounterOverflow { time: at(50_000) }
   expect clock.tick(at(10_000)) fails NeedsCeiling { offer: ceiling(51_001) }
   expect clock.tick(at(50_001)) fails NeedsCeiling { offer: ceiling(51_001) }
 }
 
 test "a resumed clock's offer is worked out from its saved stamp" {
-  var clock = resumed_clock(stamp(50_000, 9))
+  var clock = under_ceiling(resumed_clock(stamp(50_000, 9)), confirmed: none)
   expect clock.tick(at(10_000)) fails NeedsCeiling { offer: ceiling(51_000) }
   clock.confirm(ceiling(51_000))
   expect clock.tick(at(10_000)) == stamp(50_000, 10)
 }
 
 test "an offer stops at the latest possible time" {
-  var clock = new_clock()
+  var clock = under_ceiling(new_clock(), confirmed: none)
   expect clock.tick(at(latest - 1001)) fails NeedsCeiling { offer: ceiling(latest - 1) }
   expect clock.tick(at(latest - each(1000, 999, 0))) fails NeedsCeiling { offer: ceiling(latest) }
   clock.confirm(ceiling(latest))
@@ -87,7 +67,7 @@ test "an offer stops at the latest possible time" {
 }
 
 test "a reserve of zero offers the stamp's own time" {
-  var clock = new_clock(reserve: 0s)
+  var clock = under_ceiling(new_clock(), confirmed: none, reserve: 0s)
   expect clock.tick(at(10_000)) fails NeedsCeiling { offer: ceiling(10_000) }
   clock.confirm(ceiling(10_000))
   expect clock.tick(at(10_000)) == stamp(10_000, 0)
@@ -97,8 +77,7 @@ test "a reserve of zero offers the stamp's own time" {
 }
 
 test "a save is due once at most half the reserve is left after a local event's time" {
-  var clock = new_clock()
-  clock.confirm(ceiling(11_000))
+  var clock = under_ceiling(new_clock(), confirmed: 11_000)
   expect clock.offer(at(10_499)) is none
   expect clock.offer(at(10_500)) == ceiling(11_500)
   expect clock.receive(stamp(10_600, 3, "peer"), at(10_100)) == stamp(10_600, 4)
@@ -110,14 +89,13 @@ test "a save is due once at most half the reserve is left after a local event's 
 }
 
 test "half of an odd reserve isn't rounded up" {
-  var clock = new_clock(reserve: 5us)
-  clock.confirm(ceiling(100))
+  var clock = under_ceiling(new_clock(), confirmed: 100, reserve: 5us)
   expect clock.offer(at(97)) is none
   expect clock.offer(at(98)) == ceiling(103)
 }
 
 test "the longest reserve is measured exactly, from the first time to the last" {
-  var clock = new_clock(reserve: at(latest) - at(-latest))
+  var clock = under_ceiling(new_clock(), confirmed: none, reserve: at(latest) - at(-latest))
   expect clock.offer(at(-latest)) == ceiling(latest)
   clock.confirm(ceiling(1))
   expect clock.offer(at(-latest)) is none
@@ -125,20 +103,21 @@ test "the longest reserve is measured exactly, from the first time to the last" 
 }
 
 test "asking with a full counter that can't move on goes by the time at which it ran out" {
-  expect resumed_clock(stamp(50_000, top)).offer(at(49_500)) == ceiling(51_000)
-  expect resumed_clock(stamp(latest, top)).offer(at(10_000)) == ceiling(latest)
+  expect under_ceiling(resumed_clock(stamp(50_000, top)), confirmed: none).offer(at(49_500))
+    == ceiling(51_000)
+  expect under_ceiling(resumed_clock(stamp(latest, top)), confirmed: none).offer(at(10_000))
+    == ceiling(latest)
 }
 
 test "asking with any other full counter goes by the time that the stamp would have" {
-  clock = resumed_clock(stamp(50_000, top))
+  clock = under_ceiling(resumed_clock(stamp(50_000, top)), confirmed: none)
   expect clock.offer(at(each(10_000, 49_499, 49_501, 50_000, 50_001))) == ceiling(51_001)
   expect clock.offer(at(50_002)) == ceiling(51_002)
 }
 
 test "moving on can make a save due, even with a reserve of zero" {
   (reserve, confirmed) = each((0, 10_400), (1000, 10_901))
-  var clock = new_clock(reserve * 1us)
-  clock.confirm(ceiling(confirmed))
+  var clock = under_ceiling(new_clock(), confirmed, reserve * 1us)
   expect clock.receive(stamp(10_400, top - 2, "peer"), at(10_000)) == stamp(10_400, top - 1)
   expect clock.offer(at(10_000)) is none
   expect clock.tick(at(10_000)) == stamp(10_400, top)
@@ -146,7 +125,7 @@ test "moving on can make a save due, even with a reserve of zero" {
 }
 
 test "a node that asks before each event is never refused, and saves twice in each reserve" {
-  var clock = new_clock(), offers = 0
+  var clock = under_ceiling(new_clock(), confirmed: none), offers = 0
   for micros in 0..1_000_000 by 10 {
     if clock.offer(at(micros)) is some(offer) {
       clock.confirm(offer)
@@ -157,10 +136,6 @@ test "a node that asks before each event is never refused, and saves twice in ea
   }
 
   expect clock.last == stamp(999_990, 0) and offers == 2000
-}
-
-fn recovered_clock(saved: Int, now: Int) -> CeilingClock<Text> {
-  CeilingClock<Text>.recover("me", max_ahead: 500us, reserve: 1000us, ceiling(saved), at(now))
 }
 
 test "recovery is refused until the time is past the ceiling" {
@@ -214,8 +189,7 @@ test "the latest possible ceiling can't be recovered from, but the one before it
 
 test "after a time a year ahead, a new identifier stamps today, but before the old one's stamps" {
   year = (365 * 24h).micros()
-  var before = new_clock(), peer = HybridClock<Text>.new("peer", max_ahead: 500us)
-  before.confirm(ceiling(year + 1000))
+  var before = under_ceiling(new_clock(), confirmed: year + 1000), peer = new_clock(node: "peer")
   good = before.receive(stamp(10_400, 0, "peer"), at(10_000))
   wrong = before.tick(at(year))
 
@@ -223,8 +197,7 @@ test "after a time a year ahead, a new identifier stamps today, but before the o
   expect peer.receive(before.tick(now), now) fails TooFarAhead { .. }
   expect recovered_clock(year + 1000, now: 10_100) fails TooSoonToRecover { .. }
 
-  var after = CeilingClock<Text>.new(HybridClock<Text>.new("me-2", 500us), reserve: 1000us)
-  after.confirm(ceiling(11_100))
+  var after = under_ceiling(new_clock(node: "me-2"), confirmed: 11_100)
   today = after.tick(now)
   expect peer.receive(today, now) > today
   expect today < good < after.receive(good, now) < wrong
@@ -234,11 +207,6 @@ test "after a time a year ahead, a new identifier stamps today, but before the o
 expect "{TooSoonToRecover { time: at(11_000) }}"
   == "the clock can't recover until the time is past 1970-01-01T00:00:00.011Z"
 
-fn panics(step: fn() -> Duration) -> Bool {
-  _ = tasks.isolated(() => step()) catch tasks.StopReport(_) { return true }
-  false
-}
-
 fn reserve_after_recovery(node: F64, reserve: Duration) -> Duration {
   CeilingClock<F64>.recover(node, 0s, reserve, ceiling(0), at(1)).reserve catch _ { -1us }
 }
@@ -246,7 +214,8 @@ fn reserve_after_recovery(node: F64, reserve: Duration) -> Duration {
 test "a negative reserve panics, and doesn't start a clock" {
   reserve = each(0s, -1us)
   if reserve < 0s { sim.allow_panics(2) }
-  expect panics(() => new_clock(reserve).reserve) == (reserve < 0s)
+  expect panics(() => under_ceiling(new_clock(), confirmed: none, reserve).reserve)
+    == (reserve < 0s)
   expect panics(() => reserve_after_recovery(0.5, reserve)) == (reserve < 0s)
   expect (Reserve.of(reserve) is none) == (reserve < 0s)
 }
@@ -260,8 +229,6 @@ expect "{NeedsCeiling { offer: ceiling(11_000) }}"
   == "the clock needs a higher ceiling, and offers 1970-01-01T00:00:00.011Z"
 
 expect [ceiling(2), ceiling(10), ceiling(-30)].max() == ceiling(10)
-
-fn from_hex(hex: Str) -> List<u8> { codec.from_hex(hex) else panic("hex digits") }
 
 fn is_saved_as(meant: Ceiling, hex: Str, text: Str) -> Bool {
   bytes.try_decode<Ceiling>(from_hex(hex)) == meant

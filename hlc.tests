@@ -1,12 +1,7 @@
 import bytes
-import codec
 import json
 import sim
-import tasks
-
-fn at(ms: Int) -> Moment { Moment.from_ms(ms) }
-
-fn stamp(ms: Int, counter: u32, node: Str) -> Stamp<Text> { Stamp { time: at(ms), counter, node } }
+import ./tests/helpers { at, from_hex, latest, new_clock, panics, resumed_clock, stamp, top }
 
 test "stamps sort by time, then counter, then node" {
   expect stamp(1, 9, "z") < stamp(2, 0, "a")
@@ -28,8 +23,8 @@ test "a record of the user's can break ties" {
 test "clocks with records as identifiers tie by them, exchange stamps and resume" {
   lima = Device { site: "lima", number: 7 }
   oslo = Device { site: "oslo", number: 2 }
-  var in_lima = HybridClock<Device>.new(lima, max_ahead: 100ms)
-  var in_oslo = HybridClock<Device>.new(oslo, max_ahead: 100ms)
+  var in_lima = HybridClock<Device>.new(lima, max_ahead: 100us)
+  var in_oslo = HybridClock<Device>.new(oslo, max_ahead: 100us)
 
   sent = in_oslo.tick(at(200))
   expect sent == Stamp { time: at(200), counter: 0, node: oslo }
@@ -39,153 +34,132 @@ test "clocks with records as identifiers tie by them, exchange stamps and resume
   reply = in_lima.receive(sent, at(200))
   expect reply == Stamp { time: at(200), counter: 1, node: lima }
 
-  in_oslo = HybridClock<Device>.resume(oslo, max_ahead: 100ms, saved: reply)
+  in_oslo = HybridClock<Device>.resume(oslo, max_ahead: 100us, saved: reply)
   expect in_oslo.tick(at(0)) == Stamp { time: at(200), counter: 2, node: oslo }
 }
 
-expect "{stamp(1500, 2, "oslo")}" == "1970-01-01T00:00:01.500Z#2@oslo"
-
-const top: u32 = 0xffff_ffff
-
-fn new_clock() -> HybridClock<Text> { HybridClock<Text>.new("me", max_ahead: 100ms) }
-
-// Returns a clock whose last stamp has this time and counter.
-fn clock_at(ms: Int, counter: u32) -> HybridClock<Text> {
-  HybridClock<Text>.resume("me", max_ahead: 100ms, saved: stamp(ms, counter, "me"))
-}
+expect "{stamp(1_500_000, 2, "oslo")}" == "1970-01-01T00:00:01.500Z#2@oslo"
 
 test "the counter counts events until the time moves on" {
   var clock = new_clock()
   expect clock.last is none
-  expect clock.tick(at(10)) == stamp(10, 0, "me")
-  expect clock.tick(at(10)) == stamp(10, 1, "me")
-  expect clock.tick(at(11)) == stamp(11, 0, "me")
-  expect clock.last == stamp(11, 0, "me")
+  expect clock.tick(at(10)) == stamp(10, 0)
+  expect clock.tick(at(10)) == stamp(10, 1)
+  expect clock.tick(at(11)) == stamp(11, 0)
+  expect clock.last == stamp(11, 0)
 }
 
 test "stamps keep increasing when the time jumps backwards" {
   var clock = new_clock()
-  expect clock.tick(at(9000)) == stamp(9000, 0, "me")
-  expect clock.tick(at(5)) == stamp(9000, 1, "me")
-  expect clock.tick(at(9000)) == stamp(9000, 2, "me")
-  expect clock.tick(at(9001)) == stamp(9001, 0, "me")
+  expect clock.tick(at(9000)) == stamp(9000, 0)
+  expect clock.tick(at(5)) == stamp(9000, 1)
+  expect clock.tick(at(9000)) == stamp(9000, 2)
+  expect clock.tick(at(9001)) == stamp(9001, 0)
 }
 
 test "the first stamp has the supplied time, even before 1970" {
   var clock = new_clock()
-  expect clock.tick(at(-7)) == stamp(-7, 0, "me")
+  expect clock.tick(at(-7)) == stamp(-7, 0)
 }
 
-// The first stamp in the microsecond after this time.
-fn moved_on(ms: Int) -> Stamp<Text> { Stamp { time: at(ms) + 1us, counter: 0, node: "me" } }
-
 test "an event with a full counter moves on a microsecond" {
-  var clock = clock_at(10, top - 1)
-  expect clock.tick(at(10)) == stamp(10, top, "me")
-  expect clock.tick(at(each(9, 10))) == moved_on(10)
-  expect clock.last == moved_on(10)
+  var clock = resumed_clock(stamp(10, top - 1))
+  expect clock.tick(at(10)) == stamp(10, top)
+  expect clock.tick(at(each(9, 10))) == stamp(11, 0)
+  expect clock.last == stamp(11, 0)
 }
 
 test "a full counter that's exactly at the limit refuses events until the time moves on" {
-  var clock = clock_at(110, top)
-  expect clock.tick(at(10)) fails CounterOverflow { time: at(110) }
-  expect clock.last == stamp(110, top, "me")
-  expect clock.tick(at(each(10, 110)) + 1us) == moved_on(110)
+  var clock = resumed_clock(stamp(510, top))
+  expect clock.tick(at(10)) fails CounterOverflow { time: at(510) }
+  expect clock.last == stamp(510, top)
+  expect clock.tick(at(each(11, 511))) == stamp(511, 0)
 }
 
 // Generated counters seldom land where a narrower integer would run out.
 test "the counter goes up by one at every power of two" {
   counter = u32(1 << each(0..32))
-  var local = clock_at(10, counter - 1), receiver = new_clock()
-  expect local.tick(at(10)) == stamp(10, counter, "me")
-  expect local.tick(at(10)) == stamp(10, counter + 1, "me")
-  expect receiver.receive(stamp(10, counter - 1, "peer"), at(10)) == stamp(10, counter, "me")
+  var local = resumed_clock(stamp(10, counter - 1)), receiver = new_clock()
+  expect local.tick(at(10)) == stamp(10, counter)
+  expect local.tick(at(10)) == stamp(10, counter + 1)
+  expect receiver.receive(stamp(10, counter - 1, "peer"), at(10)) == stamp(10, counter)
 }
 
-expect "{CounterOverflow { time: at(10) }}"
+expect "{CounterOverflow { time: at(10_000) }}"
   == "the clock's counter is full at 1970-01-01T00:00:00.010Z, which is exactly max_ahead ahead"
 
 // The peer's identifier sorts on either side of ours, and makes no difference.
 fn reply_to(ms: Int, counter: u32, now: Int) -> Stamp<Text> {
-  var clock = clock_at(50, 5)
+  var clock = resumed_clock(stamp(50, 5))
   clock.receive(stamp(ms, counter, each("a", "z")), at(now))
 }
 
 test "a received stamp is followed by one that's later than it, the last stamp and the time" {
-  expect reply_to(60, 2, now: 40) == stamp(60, 3, "me")
-  expect reply_to(60, 2, now: 60) == stamp(60, 3, "me")
-  expect reply_to(45, 9, now: 40) == stamp(50, 6, "me")
-  expect reply_to(50, 9, now: 40) == stamp(50, 10, "me")
-  expect reply_to(50, 2, now: 40) == stamp(50, 6, "me")
-  expect reply_to(60, 2, now: 70) == stamp(70, 0, "me")
+  expect reply_to(60, 2, now: 40) == stamp(60, 3)
+  expect reply_to(60, 2, now: 60) == stamp(60, 3)
+  expect reply_to(45, 9, now: 40) == stamp(50, 6)
+  expect reply_to(50, 9, now: 40) == stamp(50, 10)
+  expect reply_to(50, 2, now: 40) == stamp(50, 6)
+  expect reply_to(60, 2, now: 70) == stamp(70, 0)
 }
 
 test "a peer may be exactly the limit ahead, and no more" {
   var clock = new_clock()
-  expect clock.receive(stamp(100, 0, "peer"), at(0) - 1us) fails TooFarAhead {
-    ahead: 100ms + 1us,
-    max_ahead: 100ms,
+  expect clock.receive(stamp(500, 0, "peer"), at(-1)) fails TooFarAhead {
+    ahead: 501us,
+    max_ahead: 500us,
   }
 
   expect clock.last is none
-  expect clock.receive(stamp(100, 0, "peer"), at(0)) == stamp(100, 1, "me")
+  expect clock.receive(stamp(500, 0, "peer"), at(0)) == stamp(500, 1)
 }
 
 test "a limit of zero accepts only stamps that aren't ahead" {
-  var clock = HybridClock<Text>.new("me", max_ahead: 0s)
-  expect clock.receive(stamp(10, 0, "peer"), at(10)) == stamp(10, 1, "me")
+  var clock = new_clock(max_ahead: 0s)
+  expect clock.receive(stamp(10, 0, "peer"), at(10)) == stamp(10, 1)
   expect clock.receive(stamp(11, 0, "peer"), at(10)) fails TooFarAhead { .. }
   expect Limit.of(-1us) is none
 }
 
-fn can_start_with(max_ahead: Duration) -> Bool {
-  _ = tasks.isolated(() => HybridClock<Int>.new(1, max_ahead).node) catch tasks.StopReport(_) {
-    return false
-  }
-
-  true
-}
-
 test "a negative limit panics, and doesn't start a clock" {
-  expect can_start_with(0s)
-  sim.allow_panics(1)
-  expect not can_start_with(-1us)
+  max_ahead = each(0s, -1us)
+  if max_ahead < 0s { sim.allow_panics(1) }
+  expect panics(() => HybridClock<Int>.new(1, max_ahead).node) == (max_ahead < 0s)
 }
 
 test "a series of stamps can't drag the clock beyond the limit" {
   var clock = new_clock()
-  expect clock.receive(stamp(90, 0, "peer"), at(0)) == stamp(90, 1, "me")
-  expect clock.receive(stamp(180, 0, "peer"), at(0)) fails TooFarAhead { .. }
-  expect clock.tick(at(0)) == stamp(90, 2, "me")
+  expect clock.receive(stamp(490, 0, "peer"), at(0)) == stamp(490, 1)
+  expect clock.receive(stamp(980, 0, "peer"), at(0)) fails TooFarAhead { .. }
+  expect clock.tick(at(0)) == stamp(490, 2)
 }
 
 test "the limit is measured from the supplied time after that jumps backwards" {
-  var clock = clock_at(9000, 0)
+  var clock = resumed_clock(stamp(9000, 0))
   expect clock.receive(stamp(8000, 0, "peer"), at(0)) fails TooFarAhead { .. }
-  expect clock.receive(stamp(100, 0, "peer"), at(0)) == stamp(9000, 1, "me")
+  expect clock.receive(stamp(500, 0, "peer"), at(0)) == stamp(9000, 1)
 }
 
 test "a full counter only matters if the new stamp would have its time" {
-  var clock = clock_at(50, 5)
-  expect clock_at(50, 5).receive(stamp(60, top, "peer"), at(60)) == moved_on(60)
+  var clock = resumed_clock(stamp(50, 5))
+  expect resumed_clock(stamp(50, 5)).receive(stamp(60, top, "peer"), at(60)) == stamp(61, 0)
   expect clock.receive(stamp(900, top, "peer"), at(60)) fails TooFarAhead { .. }
-  expect clock.receive(stamp(49, top, "peer"), at(40)) == stamp(50, 6, "me")
-  expect clock.receive(stamp(60, top, "peer"), at(61)) == stamp(61, 0, "me")
+  expect clock.receive(stamp(49, top, "peer"), at(40)) == stamp(50, 6)
+  expect clock.receive(stamp(60, top, "peer"), at(61)) == stamp(61, 0)
 
-  expect clock_at(50, top).receive(stamp(50, 0, "peer"), at(40)) == moved_on(50)
-  expect clock_at(50, top).receive(stamp(51, 0, "peer"), at(40)) == stamp(51, 1, "me")
+  expect resumed_clock(stamp(50, top)).receive(stamp(50, 0, "peer"), at(40)) == stamp(51, 0)
+  expect resumed_clock(stamp(50, top)).receive(stamp(51, 0, "peer"), at(40)) == stamp(51, 1)
 }
 
 test "the first and last of all times are compared exactly" {
-  first = Moment.checked_from_micros(-(1 << 59)) else panic("the first Moment")
-  last = Moment.checked_from_micros(1 << 59) else panic("the last Moment")
-  peer = Stamp<Text> { time: last, counter: 0, node: "peer" }
+  (first, last) = (at(-latest), at(latest))
+  peer = stamp(latest, 0, "peer")
 
-  var strict = HybridClock<Text>.new("me", max_ahead: last - first - 1us)
+  var strict = new_clock(max_ahead: last - first - 1us)
   expect strict.receive(peer, first) fails TooFarAhead { .. }
 
-  var lenient = HybridClock<Text>.new("me", max_ahead: last - first)
-  expect lenient.receive(peer, first) == Stamp<Text> { time: last, counter: 1, node: "me" }
+  var lenient = new_clock(max_ahead: last - first)
+  expect lenient.receive(peer, first) == stamp(latest, 1)
 }
 
 expect "{TooFarAhead { ahead: 2s, max_ahead: 500ms }}"
@@ -194,46 +168,46 @@ expect "{TooFarAhead { ahead: 2s, max_ahead: 500ms }}"
 test "a clock resumes after its saved stamp, even if the time was lost in the restart" {
   var before = new_clock()
   saved = before.tick(at(9000))
-  var after = HybridClock<Text>.resume("me", max_ahead: 100ms, saved)
+  var after = resumed_clock(saved)
   expect after.last == saved
-  expect after.tick(at(0)) == stamp(9000, 1, "me")
-  expect after.tick(at(9001)) == stamp(9001, 0, "me")
+  expect after.tick(at(0)) == stamp(9000, 1)
+  expect after.tick(at(9001)) == stamp(9001, 0)
 }
 
 test "a clock that resumes from a peer's stamp keeps its own identifier" {
-  var clock = HybridClock<Text>.resume("me", max_ahead: 100ms, saved: stamp(50, 5, each("a", "z")))
-  expect clock.tick(at(50)) == stamp(50, 6, "me")
+  var clock = resumed_clock(stamp(50, 5, each("a", "z")))
+  expect clock.tick(at(50)) == stamp(50, 6)
 }
 
 test "a clock that resumes from a peer's stamp at the limit goes no further ahead" {
-  var clock = HybridClock<Text>.resume("me", max_ahead: 100ms, saved: stamp(100, 5, each("a", "z")))
-  expect clock.tick(at(0)) == stamp(100, 6, "me")
-  expect clock.receive(stamp(101, 0, "peer"), at(0)) fails TooFarAhead { .. }
-  expect clock.receive(stamp(100, 9, "peer"), at(0)) == stamp(100, 10, "me")
+  var clock = resumed_clock(stamp(500, 5, each("a", "z")))
+  expect clock.tick(at(0)) == stamp(500, 6)
+  expect clock.receive(stamp(501, 0, "peer"), at(0)) fails TooFarAhead { .. }
+  expect clock.receive(stamp(500, 9, "peer"), at(0)) == stamp(500, 10)
 }
 
 test "a distant stamp in a shared log is refused by receive, but taken on by resume" {
-  own = stamp(10, 0, "me")
+  own = stamp(10, 0)
   distant = stamp(9000, 0, "peer")
 
-  var careful = HybridClock<Text>.resume("me", max_ahead: 100ms, saved: own)
+  var careful = resumed_clock(own)
   expect careful.receive(distant, at(20)) fails TooFarAhead { .. }
-  expect careful.tick(at(20)) == stamp(20, 0, "me")
+  expect careful.tick(at(20)) == stamp(20, 0)
 
-  var careless = HybridClock<Text>.resume("me", max_ahead: 100ms, saved: distant)
-  expect careless.tick(at(20)) == stamp(9000, 1, "me")
+  var careless = resumed_clock(distant)
+  expect careless.tick(at(20)) == stamp(9000, 1)
 }
 
 test "a lowered limit applies to peers at once, and doesn't undo the saved stamp" {
-  var clock = HybridClock<Text>.resume("me", max_ahead: 10ms, saved: stamp(90, 0, "me"))
-  expect clock.tick(at(0)) == stamp(90, 1, "me")
+  var clock = resumed_clock(stamp(490, 0), max_ahead: 10us)
+  expect clock.tick(at(0)) == stamp(490, 1)
   expect clock.receive(stamp(11, 0, "peer"), at(0)) fails TooFarAhead { .. }
 }
 
 test "a stamp's JSON has its time, counter and node" {
   text = `{"time":"1970-01-01T00:00:01.500Z","counter":2,"node":"oslo"}`
-  expect json.encode(stamp(1500, 2, "oslo")) == text
-  expect json.decode<Stamp<Text>>(text) == stamp(1500, 2, "oslo")
+  expect json.encode(stamp(1_500_000, 2, "oslo")) == text
+  expect json.decode<Stamp<Text>>(text) == stamp(1_500_000, 2, "oslo")
 }
 
 test "a counter that's out of range isn't read" {
@@ -252,13 +226,8 @@ test "a stamp is read back exactly from JSON and from bytes" (sent: Stamp<Text>)
 }
 
 test "no microsecond is lost from a stamp, however far it is from 1970" {
-  time = at_micros(each(-(1 << 59), -1, 1, 1 << 59))
-  expect reads_back(Stamp { time, counter: top, node: "oslo" })
+  expect reads_back(stamp(each(-latest, -1, 1, latest), top, "oslo"))
 }
-
-fn at_micros(micros: Int) -> Moment { Moment.checked_from_micros(micros) else panic("a Moment") }
-
-fn from_hex(hex: Str) -> List<u8> { codec.from_hex(hex) else panic("hex digits") }
 
 // Users have saved stamps in the forms below, and older peers read them, so they must never change.
 // The bytes were worked out from Stet's binary format, and not by this package. Each begins with
@@ -266,7 +235,7 @@ fn from_hex(hex: Str) -> List<u8> { codec.from_hex(hex) else panic("hex digits")
 test "a saved stamp with a text identifier is still read and written" {
   saved = from_hex("838f42d8c6ccff" + "02" + "1e40925676656406" + "446f736c6f")
   text = `{"time":"2027-01-06T12:00:00.123456Z","counter":2,"node":"oslo"}`
-  meant = Stamp<Text> { time: at_micros(1_799_236_800_123_456), counter: 2, node: "oslo" }
+  meant = Stamp<Text> { time: at(1_799_236_800_123_456), counter: 2, node: "oslo" }
   expect bytes.try_decode<Stamp<Text>>(saved) == meant and bytes.encode(meant) == saved
   expect json.try_decode<Stamp<Text>>(text) == meant and json.encode(meant) == text
 }
@@ -274,7 +243,7 @@ test "a saved stamp with a text identifier is still read and written" {
 test "a saved stamp from before 1970, with a full counter, is still read and written" {
   saved = from_hex("838f42d8c6ccff" + "1bffffffff" + "20" + "26")
   text = `{"time":"1969-12-31T23:59:59.999999Z","counter":4294967295,"node":-7}`
-  meant = Stamp<Int> { time: at_micros(-1), counter: top, node: -7 }
+  meant = Stamp<Int> { time: at(-1), counter: top, node: -7 }
   expect bytes.try_decode<Stamp<Int>>(saved) == meant and bytes.encode(meant) == saved
   expect json.try_decode<Stamp<Int>>(text) == meant and json.encode(meant) == text
 }
@@ -289,7 +258,7 @@ test "a saved stamp with a record as its identifier is still read and written" {
 
 // A clock that resumed from a misread stamp could repeat the ones that it has used.
 test "bytes that are cut short aren't read as a stamp" {
-  saved = bytes.encode(stamp(1500, 300, "oslo"))
+  saved = bytes.encode(stamp(1_500_000, 300, "oslo"))
   for size in 0..saved.size { expect bytes.try_decode<Stamp<Text>>(saved[..size]) is none }
 }
 
@@ -315,7 +284,7 @@ Sent<Node: bytes.Bytes<For>> is bytes.Bytes
 const nan = 0.0 / 0.0
 
 test "no peer's identifier makes a node repeat a stamp after it resumes from the greatest" {
-  var clock = HybridClock<F64>.new(0.25, max_ahead: 100ms)
+  var clock = HybridClock<F64>.new(0.25, max_ahead: 100us)
   var saved = List<Stamp<F64>>()
   message = json.encode(Sent { time: at(10), counter: 0, node: each(0.5, nan) })
   if json.try_decode<Stamp<F64>>(message) is some(peer) {
@@ -325,7 +294,7 @@ test "no peer's identifier makes a node repeat a stamp after it resumes from the
 
   saved.push(clock.tick(at(10)))
   greatest = saved.max() else panic("a stamp was saved")
-  clock = HybridClock<F64>.resume(0.25, max_ahead: 100ms, saved: greatest)
+  clock = HybridClock<F64>.resume(0.25, max_ahead: 100us, saved: greatest)
   expect not saved.has(clock.tick(at(10)))
 }
 
@@ -340,16 +309,11 @@ test "a stamp is read only if its identifier holds no NaN" {
   expect (bytes.try_decode<Stamp<Place>>(bytes.encode(sent)) is none) == longitude.is_nan()
 }
 
-fn panics(step: fn() -> F64) -> Bool {
-  _ = tasks.isolated(() => step()) catch tasks.StopReport(_) { return true }
-  false
-}
-
 test "starting a clock or building a stamp panics only if the identifier is a NaN" {
   node = each(0.5, -0.0, F64.infinity(), nan)
   saved = Stamp { time: at(10), counter: 0, node: 0.25 }
   if node.is_nan() { sim.allow_panics(3) }
-  expect panics(() => HybridClock<F64>.new(node, max_ahead: 100ms).node) == node.is_nan()
-  expect panics(() => HybridClock<F64>.resume(node, max_ahead: 100ms, saved).node) == node.is_nan()
+  expect panics(() => HybridClock<F64>.new(node, max_ahead: 100us).node) == node.is_nan()
+  expect panics(() => HybridClock<F64>.resume(node, max_ahead: 100us, saved).node) == node.is_nan()
   expect panics(() => Stamp { time: at(10), counter: 0, node }.node) == node.is_nan()
 }

@@ -2,25 +2,20 @@
 import hlc { CounterOverflow, HybridClock, Stamp, TooFarAhead }
 import tasks
 import hlc/ceilings { Ceiling, CeilingClock, NeedsCeiling }
+import ./helpers { EdgeCounter, at, ceiling, top }
 
 const max_ahead = 3us
-const top = 0xffff_ffff
 
 // The ranges are small, so that stamps at the limit and at the ceiling are common.
-type Micros = Int where -4 <= it <= 8
+type Offset = Int where -4 <= it <= 8
 type ShortReserve = Int where 0 <= it <= 5
-type Counter = u32 where it <= 2 or it >= top - 2
 
 // `save` and `confirm` are separate steps, so that a crash can come between them.
-type Action = tick | hear(Micros, Counter) | ask | save(u8) | confirm(u8) | renew | crash
+type Action = tick | hear(Offset, EdgeCounter) | ask | save(u8) | confirm(u8) | renew | crash
 
-data Step { now: Micros, action: Action }
+data Step { now: Offset, action: Action }
 
 type Outcome = issued(Stamp<Int>) | too_far_ahead | overflow | needs(Int)
-
-fn at(micros: Int) -> Moment { Moment.epoch() + micros * 1us }
-
-fn ceiling(micros: Int) -> Ceiling { Ceiling { time: at(micros) } }
 
 // The model keeps all that has happened since the last crash, in microseconds, and searches it.
 data Model {
@@ -84,10 +79,6 @@ fn actual(edit clock: CeilingClock<Int>, peer: Stamp<Int>?, now: Moment) -> Outc
   :issued(stamp)
 }
 
-fn new_clock(reserve: Duration) -> CeilingClock<Int> {
-  CeilingClock<Int>.new(HybridClock<Int>.new(0, max_ahead), reserve)
-}
-
 fn pick_from(times: [Int], pick: u8) -> Int? {
   if times.is_empty() { none } else { times[Int(pick) % times.size] }
 }
@@ -97,7 +88,8 @@ test "a clock matches a model, and never goes back, as times jump and it crashes
   steps: List<Step>,
 ) {
   span = reserve * 1us
-  var clock = new_clock(span), model = Model { reserve }
+  var clock = CeilingClock<Int>.new(HybridClock<Int>.new(0, max_ahead), span)
+  var model = Model { reserve }
   var offered = List<Int>(), saved = List<Int>(), used = List<Stamp<Int>>()
   for index, step in steps {
     now = index + step.now  // It drifts forwards, so that there can be several recoveries.
@@ -167,7 +159,7 @@ fn stamp_after_saving(task: Int, peer: Stamp<Int>) -> (Stamp<Int>, Ceiling?) {
 }
 
 test "tasks that share a clock, and confirm in any order, get different stamps under its ceiling"
-    with Stamps = new_clock(reserve: 8us) {
+    with Stamps = CeilingClock<Int>.new(HybridClock<Int>.new(0, max_ahead), reserve: 8us) {
   simulate(only: [], () => {
     peer = Stamp<Int> { time: at(3), counter: 7, node: 9 }
     results = tasks.map_index(4, task => stamp_after_saving(task, peer))

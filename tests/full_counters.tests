@@ -1,39 +1,15 @@
-// What a full counter does to a stamp. Times are in microseconds.
+// What a full counter does to a stamp.
 import hlc { CounterOverflow, HybridClock, Limit, Stamp, TooFarAhead }
 import hlc/ceilings { Ceiling, CeilingClock, NeedsCeiling }
-
-const latest = 1 << 59
-const top: u32 = 0xffff_ffff
-
-fn at(micros: Int) -> Moment { Moment.checked_from_micros(micros) else panic("a Moment") }
-
-fn ceiling(micros: Int) -> Ceiling { Ceiling { time: at(micros) } }
-
-fn stamp(micros: Int, counter: u32) -> Stamp<Text> {
-  Stamp { time: at(micros), counter, node: "me" }
+import ./helpers {
+  at, ceiling, latest, new_clock, recovered_clock, resumed_clock, stamp, top, under_ceiling,
 }
 
-fn peer(micros: Int, counter: u32) -> Stamp<Text> {
-  Stamp { time: at(micros), counter, node: "peer" }
-}
-
-fn new_clock(max_ahead: Limit = 500us) -> HybridClock<Text> {
-  HybridClock<Text>.new("me", max_ahead)
-}
-
-fn full_clock(micros: Int) -> HybridClock<Text> {
-  HybridClock<Text>.resume("me", max_ahead: 500us, saved: stamp(micros, top))
-}
-
-fn under_ceiling(take plain: HybridClock<Text>, micros: Int) -> CeilingClock<Text> {
-  var clock = CeilingClock<Text>.new(plain, reserve: 1000us)
-  clock.confirm(ceiling(micros))
-  clock
-}
+fn full_clock(micros: Int) -> HybridClock<Text> { resumed_clock(stamp(micros, top)) }
 
 test "events after a peer's nearly full counter move on, and count on from there" {
   var clock = new_clock()
-  expect clock.receive(peer(10_400, top - 1), at(10_000)) == stamp(10_400, top)
+  expect clock.receive(stamp(10_400, top - 1, "peer"), at(10_000)) == stamp(10_400, top)
   expect clock.tick(at(10_000)) == stamp(10_401, 0)
   expect clock.tick(at(10_000)) == stamp(10_401, 1)
   expect clock.tick(at(10_401)) == stamp(10_401, 2)
@@ -42,8 +18,8 @@ test "events after a peer's nearly full counter move on, and count on from there
 
 test "a peer's full counter moves on once, however often it's received" {
   var clock = new_clock()
-  expect clock.receive(peer(10_200, top), at(10_000)) == stamp(10_201, 0)
-  expect clock.receive(peer(10_200, top), at(10_000)) == stamp(10_201, 1)
+  expect clock.receive(stamp(10_200, top, "peer"), at(10_000)) == stamp(10_201, 0)
+  expect clock.receive(stamp(10_200, top, "peer"), at(10_000)) == stamp(10_201, 1)
 }
 
 test "an event after resuming from a full counter moves on, unless the time has passed it" {
@@ -52,14 +28,14 @@ test "an event after resuming from a full counter moves on, unless the time has 
 }
 
 test "receiving with a full counter moves on, unless the peer's time has passed it" {
-  expect full_clock(10_300).receive(peer(10_300, 5), at(10_000)) == stamp(10_301, 0)
-  expect full_clock(10_300).receive(peer(10_301, 7), at(10_000)) == stamp(10_301, 8)
+  expect full_clock(10_300).receive(stamp(10_300, 5, "peer"), at(10_000)) == stamp(10_301, 0)
+  expect full_clock(10_300).receive(stamp(10_301, 7, "peer"), at(10_000)) == stamp(10_301, 8)
 }
 
 test "a full counter in the past makes no difference, and a distant one is refused as distant" {
   var clock = new_clock()
-  expect clock.receive(peer(9999, top), at(10_000)) == stamp(10_000, 0)
-  expect clock.receive(peer(10_600, top), at(10_000)) fails TooFarAhead {
+  expect clock.receive(stamp(9999, top, "peer"), at(10_000)) == stamp(10_000, 0)
+  expect clock.receive(stamp(10_600, top, "peer"), at(10_000)) fails TooFarAhead {
     ahead: 600us,
     max_ahead: 500us,
   }
@@ -68,24 +44,27 @@ test "a full counter in the past makes no difference, and a distant one is refus
 }
 
 test "an offer goes by the time that the stamp would move on to" {
-  var clock = under_ceiling(new_clock(), 10_900)
-  expect clock.receive(peer(10_400, top - 1), at(10_000)) == stamp(10_400, top)
+  var clock = under_ceiling(new_clock(), confirmed: 10_900)
+  expect clock.receive(stamp(10_400, top - 1, "peer"), at(10_000)) == stamp(10_400, top)
   expect clock.offer(at(10_000)) == ceiling(11_401)
   expect clock.tick(at(10_000)) == stamp(10_401, 0)
 }
 
 test "a recovered clock moves on" {
   now = at(11_001)
-  var clock = CeilingClock<Text>.recover("me", 500us, reserve: 1000us, ceiling(11_000), now)
+  var clock = recovered_clock(11_000, now: 11_001)
   clock.confirm(ceiling(12_001))
-  expect clock.receive(peer(11_001, top), now) == stamp(11_002, 0)
+  expect clock.receive(stamp(11_001, top, "peer"), now) == stamp(11_002, 0)
   expect clock.tick(now) == stamp(11_002, 1)
 }
 
 test "moving on past the ceiling needs a higher one" {
-  var clock = under_ceiling(full_clock(10_400), 10_400)
+  var clock = under_ceiling(full_clock(10_400), confirmed: 10_400)
   expect clock.tick(at(10_000)) fails NeedsCeiling { offer: ceiling(11_401) }
-  expect clock.receive(peer(10_400, top), at(10_000)) fails NeedsCeiling { offer: ceiling(11_401) }
+  expect clock.receive(stamp(10_400, top, "peer"), at(10_000)) fails NeedsCeiling {
+    offer: ceiling(11_401),
+  }
+
   expect clock.last == stamp(10_400, top)
 
   clock.confirm(ceiling(10_401))
@@ -93,50 +72,59 @@ test "moving on past the ceiling needs a higher one" {
 }
 
 test "a stamp moves on as far as the limit, and not across it" {
-  expect new_clock().receive(peer(10_499, top), at(10_000)) == stamp(10_500, 0)
+  expect new_clock().receive(stamp(10_499, top, "peer"), at(10_000)) == stamp(10_500, 0)
 
   var clock = new_clock()
-  expect clock.receive(peer(10_500, top), at(10_000)) fails CounterOverflow { time: at(10_500) }
+  expect clock.receive(stamp(10_500, top, "peer"), at(10_000)) fails CounterOverflow {
+    time: at(10_500),
+  }
+
   expect clock.last is none
-  expect clock.receive(peer(10_500, top), at(10_001)) == stamp(10_501, 0)
+  expect clock.receive(stamp(10_500, top, "peer"), at(10_001)) == stamp(10_501, 0)
 }
 
 test "with a limit of zero, a stamp can't move on ahead of the time" {
   var clock = new_clock(max_ahead: 0s)
-  expect clock.receive(peer(10_000, top), at(10_000)) fails CounterOverflow { time: at(10_000) }
-  expect clock.receive(peer(10_000, top), at(10_001)) == stamp(10_001, 0)
+  expect clock.receive(stamp(10_000, top, "peer"), at(10_000)) fails CounterOverflow {
+    time: at(10_000),
+  }
+
+  expect clock.receive(stamp(10_000, top, "peer"), at(10_001)) == stamp(10_001, 0)
 }
 
 test "a clock that's already beyond the limit moves on" {
   var clock = new_clock()
-  expect clock.receive(peer(10_400, top - 1), at(10_000)) == stamp(10_400, top)
+  expect clock.receive(stamp(10_400, top - 1, "peer"), at(10_000)) == stamp(10_400, top)
   expect clock.tick(at(each(9899, 0))) == stamp(10_401, 0)  // The time has gone back.
 
   expect full_clock(50_000).tick(at(10_000)) == stamp(50_001, 0)
-  expect full_clock(50_000).receive(peer(10_500, top), at(10_000)) == stamp(50_001, 0)
+  expect full_clock(50_000).receive(stamp(10_500, top, "peer"), at(10_000)) == stamp(50_001, 0)
 }
 
 test "a stamp moves on to the latest possible time, and not from it" {
   now = at(latest - each(1, 500, 502, 2 * latest))
   expect full_clock(latest - 1).tick(now) == stamp(latest, 0)
   expect full_clock(latest).tick(now) fails CounterOverflow { time: at(latest) }
-  expect under_ceiling(full_clock(latest), latest).tick(now) fails CounterOverflow {
+  expect under_ceiling(full_clock(latest), confirmed: latest).tick(now) fails CounterOverflow {
     time: at(latest),
   }
 
-  expect new_clock().receive(peer(latest, top), at(latest - each(0, 1))) fails CounterOverflow {
-    time: at(latest),
-  }
+  expect new_clock()
+    .receive(stamp(latest, top, "peer"), at(latest - each(0, 1))) fails CounterOverflow {
+      time: at(latest),
+    }
 }
 
 test "an overflow at the limit says so, and names no wait" {
   text =
     "the clock's counter is full at 1970-01-01T00:00:00.010500Z, which is exactly max_ahead ahead"
-  var plain = new_clock(), capped = under_ceiling(new_clock(), 11_000)
-  expect plain.receive(peer(10_500, top), at(10_000)) fails CounterOverflow(e) and "{e}" == text
-  expect capped.receive(peer(10_500, top), at(10_000)) fails CounterOverflow(e) and "{e}" == text
-  expect plain.receive(peer(10_500, top), at(10_001)) == stamp(10_501, 0)
-  expect capped.receive(peer(10_500, top), at(10_001)) == stamp(10_501, 0)
+  var plain = new_clock(), capped = under_ceiling(new_clock(), confirmed: 11_000)
+  expect plain.receive(stamp(10_500, top, "peer"), at(10_000)) fails CounterOverflow(e)
+    and "{e}" == text
+  expect capped.receive(stamp(10_500, top, "peer"), at(10_000)) fails CounterOverflow(e)
+    and "{e}" == text
+  expect plain.receive(stamp(10_500, top, "peer"), at(10_001)) == stamp(10_501, 0)
+  expect capped.receive(stamp(10_500, top, "peer"), at(10_001)) == stamp(10_501, 0)
 }
 
 test "an overflow at the latest possible time says so, even if that's also at the limit" {
@@ -156,7 +144,7 @@ test "every overflow's text gives a reason that's true" (
 ) {
   base = each(3 - latest, 0, latest - 3)
   (full, now, max_ahead) = (base + saved, at(base + supplied), limit * 1us)
-  var clock = HybridClock<Text>.resume("me", max_ahead, stamp(full, top))
+  var clock = resumed_clock(stamp(full, top), max_ahead)
   _ = clock.tick(now) catch refusal {
     reason = if full == latest { "the latest possible time" } else { "exactly max_ahead ahead" }
     expect "{refusal}" == "the clock's counter is full at {at(full)}, which is {reason}"

@@ -1,20 +1,19 @@
 // Tests of several clocks or tasks together, which use the package as its users do.
 import hlc { CounterOverflow, HybridClock, Stamp, TooFarAhead }
 import tasks
+import ./helpers { EdgeCounter, at, top }
 
 const max_ahead = 3us
-const top = 0xffff_ffff
 
 // The ranges are small, so that ties and stamps at the limit are common.
 type Node = Int where 0 <= it <= 2
 type Micros = Int where -4 <= it <= 4
-type Counter = u32 where it <= 2 or it >= top - 2
 
 // A stranger's counter is near one end of the range, and a busy stranger's may be anywhere.
 type Action =
   | tick
   | hear(u8)
-  | hear_stranger(Micros, Counter)
+  | hear_stranger(Micros, EdgeCounter)
   | hear_busy_stranger(Micros, u32)
   | restart
   | restore
@@ -22,8 +21,6 @@ type Action =
 data Step { node: Node, now: Micros, action: Action }
 
 type Outcome = issued(Stamp<Int>) | too_far_ahead | overflow
-
-fn at(micros: Int) -> Moment { Moment.epoch() + micros * 1us }
 
 // The model keeps every stamp that its node has issued, accepted or resumed from, and searches them
 // all.
@@ -147,7 +144,7 @@ const nearly_full = Stamp<Int> { time: Moment.epoch(), counter: top - 2, node: 0
 test "tasks that compete for the last two counter values get one each, and the rest move on"
     with Stamps = HybridClock<Int>.resume(0, max_ahead, nearly_full) {
   stamps = tasks.map_index(4, _ => Stamps.tick(at(0))).sorted()
-  expect stamps.map(stamp => (stamp.time.micros(), Int(stamp.counter)))
+  expect stamps.map(stamp => (stamp.time.micros(), stamp.counter))
     == [(0, top - 1), (0, top), (1, 0), (1, 1)]
 }
 
