@@ -43,13 +43,6 @@ test "a distant peer and an overflow are reported ahead of the ceiling" {
   expect clock.receive(stamp(11_300, 7, "peer"), now) == stamp(11_300, 8)
 }
 
-test "a local event's overflow is reported even with no ceiling confirmed" {
-  var clock = under_ceiling(resumed_clock(stamp(50_000, top)), confirmed: none)
-  expect clock.tick(at(49_500)) fails CounterOverflow { time: at(50_000) }
-  expect clock.tick(at(10_000)) fails NeedsCeiling { offer: ceiling(51_001) }
-  expect clock.tick(at(50_001)) fails NeedsCeiling { offer: ceiling(51_001) }
-}
-
 test "a resumed clock's offer is worked out from its saved stamp" {
   var clock = under_ceiling(resumed_clock(stamp(50_000, 9)), confirmed: none)
   expect clock.tick(at(10_000)) fails NeedsCeiling { offer: ceiling(51_000) }
@@ -102,28 +95,6 @@ test "the longest reserve is measured exactly, from the first time to the last" 
   expect clock.offer(at(1 - latest)) == ceiling(latest)
 }
 
-test "asking with a full counter that can't move on goes by the time at which it ran out" {
-  expect under_ceiling(resumed_clock(stamp(50_000, top)), confirmed: none).offer(at(49_500))
-    == ceiling(51_000)
-  expect under_ceiling(resumed_clock(stamp(latest, top)), confirmed: none).offer(at(10_000))
-    == ceiling(latest)
-}
-
-test "asking with any other full counter goes by the time that the stamp would have" {
-  clock = under_ceiling(resumed_clock(stamp(50_000, top)), confirmed: none)
-  expect clock.offer(at(each(10_000, 49_499, 49_501, 50_000, 50_001))) == ceiling(51_001)
-  expect clock.offer(at(50_002)) == ceiling(51_002)
-}
-
-test "moving on can make a save due, even with a reserve of zero" {
-  (reserve, confirmed) = each((0, 10_400), (1000, 10_901))
-  var clock = under_ceiling(new_clock(), confirmed, reserve * 1us)
-  expect clock.receive(stamp(10_400, top - 2, "peer"), at(10_000)) == stamp(10_400, top - 1)
-  expect clock.offer(at(10_000)) is none
-  expect clock.tick(at(10_000)) == stamp(10_400, top)
-  expect clock.offer(at(10_000)) == ceiling(10_401 + reserve)
-}
-
 test "a node that asks before each event is never refused, and saves twice in each reserve" {
   var clock = under_ceiling(new_clock(), confirmed: none), offers = 0
   for micros in 0..1_000_000 by 10 {
@@ -161,19 +132,6 @@ test "a recovered clock needs a higher ceiling, and stays past the old one if th
 
   expect clock.tick(at(9000)) == stamp(12_301, 0)
   expect clock.tick(at(9000)) == stamp(12_301, 1)
-}
-
-fn reply_after_recovery(micros: Int, counter: u32) -> Stamp<Text> {
-  var clock = recovered_clock(12_300, now: 12_400)
-  clock.confirm(ceiling(13_400))
-  clock.receive(stamp(micros, counter, "peer"), at(12_000))
-}
-
-test "after a recovery, a peer's counter only matters if it's past the old ceiling" {
-  expect reply_after_recovery(12_300, top) == stamp(12_301, 0)
-  expect reply_after_recovery(12_301, 5) == stamp(12_301, 6)
-  expect reply_after_recovery(12_301, top) == stamp(12_302, 0)
-  expect reply_after_recovery(12_500, top) fails CounterOverflow { time: at(12_500) }
 }
 
 test "the latest possible ceiling can't be recovered from, but the one before it can" {

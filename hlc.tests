@@ -62,20 +62,6 @@ test "the first stamp has the supplied time, even before 1970" {
   expect clock.tick(at(-7)) == stamp(-7, 0)
 }
 
-test "an event with a full counter moves on a microsecond" {
-  var clock = resumed_clock(stamp(10, top - 1))
-  expect clock.tick(at(10)) == stamp(10, top)
-  expect clock.tick(at(each(9, 10))) == stamp(11, 0)
-  expect clock.last == stamp(11, 0)
-}
-
-test "a full counter that's exactly at the limit refuses events until the time moves on" {
-  var clock = resumed_clock(stamp(510, top))
-  expect clock.tick(at(10)) fails CounterOverflow { time: at(510) }
-  expect clock.last == stamp(510, top)
-  expect clock.tick(at(each(11, 511))) == stamp(511, 0)
-}
-
 // Generated counters seldom land where a narrower integer would run out.
 test "the counter goes up by one at every power of two" {
   counter = u32(1 << each(0..32))
@@ -84,9 +70,6 @@ test "the counter goes up by one at every power of two" {
   expect local.tick(at(10)) == stamp(10, counter + 1)
   expect receiver.receive(stamp(10, counter - 1, "peer"), at(10)) == stamp(10, counter)
 }
-
-expect "{CounterOverflow { time: at(10_000) }}"
-  == "the clock's counter is full at 1970-01-01T00:00:00.010Z, which is exactly max_ahead ahead"
 
 // The peer's identifier sorts on either side of ours, and makes no difference.
 fn reply_to(ms: Int, counter: u32, now: Int) -> Stamp<Text> {
@@ -138,17 +121,6 @@ test "the limit is measured from the supplied time after that jumps backwards" {
   var clock = resumed_clock(stamp(9000, 0))
   expect clock.receive(stamp(8000, 0, "peer"), at(0)) fails TooFarAhead { .. }
   expect clock.receive(stamp(500, 0, "peer"), at(0)) == stamp(9000, 1)
-}
-
-test "a full counter only matters if the new stamp would have its time" {
-  var clock = resumed_clock(stamp(50, 5))
-  expect resumed_clock(stamp(50, 5)).receive(stamp(60, top, "peer"), at(60)) == stamp(61, 0)
-  expect clock.receive(stamp(900, top, "peer"), at(60)) fails TooFarAhead { .. }
-  expect clock.receive(stamp(49, top, "peer"), at(40)) == stamp(50, 6)
-  expect clock.receive(stamp(60, top, "peer"), at(61)) == stamp(61, 0)
-
-  expect resumed_clock(stamp(50, top)).receive(stamp(50, 0, "peer"), at(40)) == stamp(51, 0)
-  expect resumed_clock(stamp(50, top)).receive(stamp(51, 0, "peer"), at(40)) == stamp(51, 1)
 }
 
 test "the first and last of all times are compared exactly" {

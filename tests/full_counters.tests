@@ -1,11 +1,31 @@
-// What a full counter does to a stamp.
-import hlc { CounterOverflow, HybridClock, Limit, Stamp, TooFarAhead }
-import hlc/ceilings { Ceiling, CeilingClock, NeedsCeiling }
+// What a full counter does to a stamp and to an offer. sharing.tests has tasks that compete for
+// one.
+import hlc { CounterOverflow, HybridClock, Stamp, TooFarAhead }
+import hlc/ceilings { NeedsCeiling }
 import ./helpers {
   at, ceiling, latest, new_clock, recovered_clock, resumed_clock, stamp, top, under_ceiling,
 }
 
 fn full_clock(micros: Int) -> HybridClock<Text> { resumed_clock(stamp(micros, top)) }
+
+// Moving on.
+
+test "an event with a full counter moves on a microsecond, unless the time has passed it" {
+  var clock = resumed_clock(stamp(10_000, top - 1))
+  expect clock.tick(at(10_000)) == stamp(10_000, top)
+  expect clock.tick(at(each(9999, 10_000))) == stamp(10_001, 0)
+  expect clock.last == stamp(10_001, 0)
+
+  expect full_clock(10_000).tick(at(10_000)) == stamp(10_001, 0)
+  expect full_clock(10_000).tick(at(10_050)) == stamp(10_050, 0)
+}
+
+test "receiving with a full counter moves on, unless the peer's time has passed it" {
+  counter = each(u32(0), 5, 7)
+  expect full_clock(10_300).receive(stamp(10_300, counter, "peer"), at(10_000)) == stamp(10_301, 0)
+  expect full_clock(10_300).receive(stamp(10_301, counter, "peer"), at(10_000))
+    == stamp(10_301, counter + 1)
+}
 
 test "events after a peer's nearly full counter move on, and count on from there" {
   var clock = new_clock()
@@ -22,19 +42,16 @@ test "a peer's full counter moves on once, however often it's received" {
   expect clock.receive(stamp(10_200, top, "peer"), at(10_000)) == stamp(10_201, 1)
 }
 
-test "an event after resuming from a full counter moves on, unless the time has passed it" {
-  expect full_clock(10_000).tick(at(10_000)) == stamp(10_001, 0)
-  expect full_clock(10_000).tick(at(10_050)) == stamp(10_050, 0)
+test "a peer's full counter only matters if the new stamp would have its time" {
+  peer = stamp(10_000, top, "peer")
+  var clock = if each(true, false) { new_clock() } else { resumed_clock(stamp(9990, 5)) }
+  now = each(10_000, 10_001, 10_002)
+  expect clock.receive(peer, at(now)) == stamp(max(now, 10_001), 0)
+  expect resumed_clock(stamp(10_001, 5)).receive(peer, at(9990)) == stamp(10_001, 6)
 }
 
-test "receiving with a full counter moves on, unless the peer's time has passed it" {
-  expect full_clock(10_300).receive(stamp(10_300, 5, "peer"), at(10_000)) == stamp(10_301, 0)
-  expect full_clock(10_300).receive(stamp(10_301, 7, "peer"), at(10_000)) == stamp(10_301, 8)
-}
-
-test "a full counter in the past makes no difference, and a distant one is refused as distant" {
-  var clock = new_clock()
-  expect clock.receive(stamp(9999, top, "peer"), at(10_000)) == stamp(10_000, 0)
+test "a distant peer with a full counter is refused as distant" {
+  var clock = resumed_clock(stamp(10_000, 0))
   expect clock.receive(stamp(10_600, top, "peer"), at(10_000)) fails TooFarAhead {
     ahead: 600us,
     max_ahead: 500us,
@@ -43,33 +60,7 @@ test "a full counter in the past makes no difference, and a distant one is refus
   expect clock.last == stamp(10_000, 0)
 }
 
-test "an offer goes by the time that the stamp would move on to" {
-  var clock = under_ceiling(new_clock(), confirmed: 10_900)
-  expect clock.receive(stamp(10_400, top - 1, "peer"), at(10_000)) == stamp(10_400, top)
-  expect clock.offer(at(10_000)) == ceiling(11_401)
-  expect clock.tick(at(10_000)) == stamp(10_401, 0)
-}
-
-test "a recovered clock moves on" {
-  now = at(11_001)
-  var clock = recovered_clock(11_000, now: 11_001)
-  clock.confirm(ceiling(12_001))
-  expect clock.receive(stamp(11_001, top, "peer"), now) == stamp(11_002, 0)
-  expect clock.tick(now) == stamp(11_002, 1)
-}
-
-test "moving on past the ceiling needs a higher one" {
-  var clock = under_ceiling(full_clock(10_400), confirmed: 10_400)
-  expect clock.tick(at(10_000)) fails NeedsCeiling { offer: ceiling(11_401) }
-  expect clock.receive(stamp(10_400, top, "peer"), at(10_000)) fails NeedsCeiling {
-    offer: ceiling(11_401),
-  }
-
-  expect clock.last == stamp(10_400, top)
-
-  clock.confirm(ceiling(10_401))
-  expect clock.tick(at(10_000)) == stamp(10_401, 0)
-}
+// Where a stamp can't move on: exactly at the limit, and at the latest possible time.
 
 test "a stamp moves on as far as the limit, and not across it" {
   expect new_clock().receive(stamp(10_499, top, "peer"), at(10_000)) == stamp(10_500, 0)
@@ -81,6 +72,13 @@ test "a stamp moves on as far as the limit, and not across it" {
 
   expect clock.last is none
   expect clock.receive(stamp(10_500, top, "peer"), at(10_001)) == stamp(10_501, 0)
+}
+
+test "a full counter that's exactly at the limit refuses events until time passes" {
+  var clock = full_clock(510)
+  expect clock.tick(at(10)) fails CounterOverflow { time: at(510) }
+  expect clock.last == stamp(510, top)
+  expect clock.tick(at(each(11, 511))) == stamp(511, 0)
 }
 
 test "with a limit of zero, a stamp can't move on ahead of the time" {
@@ -101,6 +99,20 @@ test "a clock that's already beyond the limit moves on" {
   expect full_clock(50_000).receive(stamp(10_500, top, "peer"), at(10_000)) == stamp(50_001, 0)
 }
 
+test "a peer that keeps sending nearly full counters only stops events while one is at the limit" {
+  var clock = new_clock(max_ahead: 3us)
+  for now in 0..30 {
+    if now % 3 == 0 {
+      _ = clock.receive(stamp(now + 3, top - 1, "peer"), at(now))
+      expect clock.tick(at(now)) fails CounterOverflow { time: at(now + 3) }
+    } else {
+      expect clock.tick(at(now)) == stamp(now - now % 3 + 4, u32(now % 3 - 1))
+    }
+  }
+
+  expect clock.tick(at(32)) == stamp(32, 0)
+}
+
 test "a stamp moves on to the latest possible time, and not from it" {
   now = at(latest - each(1, 500, 502, 2 * latest))
   expect full_clock(latest - 1).tick(now) == stamp(latest, 0)
@@ -114,6 +126,78 @@ test "a stamp moves on to the latest possible time, and not from it" {
       time: at(latest),
     }
 }
+
+// Under a ceiling.
+
+test "moving on past the ceiling needs a higher one" {
+  var clock = under_ceiling(full_clock(10_400), confirmed: 10_400)
+  expect clock.tick(at(10_000)) fails NeedsCeiling { offer: ceiling(11_401) }
+  expect clock.receive(stamp(10_400, top, "peer"), at(10_000)) fails NeedsCeiling {
+    offer: ceiling(11_401),
+  }
+
+  expect clock.last == stamp(10_400, top)
+
+  clock.confirm(ceiling(10_401))
+  expect clock.tick(at(10_000)) == stamp(10_401, 0)
+}
+
+test "a local event's overflow is reported even with no ceiling confirmed" {
+  var clock = under_ceiling(full_clock(50_000), confirmed: none)
+  expect clock.tick(at(49_500)) fails CounterOverflow { time: at(50_000) }
+  expect clock.tick(at(10_000)) fails NeedsCeiling { offer: ceiling(51_001) }
+  expect clock.tick(at(50_001)) fails NeedsCeiling { offer: ceiling(51_001) }
+}
+
+test "a recovered clock moves on" {
+  now = at(11_001)
+  var clock = recovered_clock(11_000, now: 11_001)
+  clock.confirm(ceiling(12_001))
+  expect clock.receive(stamp(11_001, top, "peer"), now) == stamp(11_002, 0)
+  expect clock.tick(now) == stamp(11_002, 1)
+}
+
+fn reply_after_recovery(micros: Int, counter: u32) -> Stamp<Text> {
+  var clock = recovered_clock(12_300, now: 12_400)
+  clock.confirm(ceiling(13_400))
+  clock.receive(stamp(micros, counter, "peer"), at(12_000))
+}
+
+test "after a recovery, a peer's counter only matters if it's past the old ceiling" {
+  expect reply_after_recovery(12_300, top) == stamp(12_301, 0)
+  expect reply_after_recovery(12_301, 5) == stamp(12_301, 6)
+  expect reply_after_recovery(12_301, top) == stamp(12_302, 0)
+  expect reply_after_recovery(12_500, top) fails CounterOverflow { time: at(12_500) }
+}
+
+test "an offer goes by the time that the stamp would move on to" {
+  var clock = under_ceiling(new_clock(), confirmed: 10_900)
+  expect clock.receive(stamp(10_400, top - 1, "peer"), at(10_000)) == stamp(10_400, top)
+  expect clock.offer(at(10_000)) == ceiling(11_401)
+  expect clock.tick(at(10_000)) == stamp(10_401, 0)
+}
+
+test "asking with a full counter that can't move on goes by the time at which it ran out" {
+  expect under_ceiling(full_clock(50_000), confirmed: none).offer(at(49_500)) == ceiling(51_000)
+  expect under_ceiling(full_clock(latest), confirmed: none).offer(at(10_000)) == ceiling(latest)
+}
+
+test "asking with any other full counter goes by the time that the stamp would have" {
+  clock = under_ceiling(full_clock(50_000), confirmed: none)
+  expect clock.offer(at(each(10_000, 49_499, 49_501, 50_000, 50_001))) == ceiling(51_001)
+  expect clock.offer(at(50_002)) == ceiling(51_002)
+}
+
+test "moving on can make a save due, even with a reserve of zero" {
+  (reserve, confirmed) = each((0, 10_400), (1000, 10_901))
+  var clock = under_ceiling(new_clock(), confirmed, reserve * 1us)
+  expect clock.receive(stamp(10_400, top - 2, "peer"), at(10_000)) == stamp(10_400, top - 1)
+  expect clock.offer(at(10_000)) is none
+  expect clock.tick(at(10_000)) == stamp(10_400, top)
+  expect clock.offer(at(10_000)) == ceiling(10_401 + reserve)
+}
+
+// An overflow's text.
 
 test "an overflow at the limit says so, and names no wait" {
   text =

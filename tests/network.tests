@@ -94,22 +94,6 @@ test "three clocks match a model as times jump, messages repeat and nodes restar
   }
 }
 
-test "a peer that keeps sending nearly full counters only stops events while one is at the limit" {
-  var clock = HybridClock<Int>.new(0, max_ahead)
-  for micros in 0..30 {
-    now = at(micros)
-    if micros % 3 == 0 {
-      _ = clock.receive(Stamp<Int> { time: now + max_ahead, counter: top - 1, node: 9 }, now)
-      expect clock.tick(now) fails CounterOverflow { time: now + max_ahead }
-    } else {
-      time = at(micros - micros % 3 + 1) + max_ahead
-      expect clock.tick(now) == Stamp<Int> { time, counter: u32(micros % 3 - 1), node: 0 }
-    }
-  }
-
-  expect clock.tick(at(32)) == Stamp<Int> { time: at(32), counter: 0, node: 0 }
-}
-
 shared port Stamps = HybridClock<Int> { tick, receive }
 
 test "tasks that share a clock get different stamps, though they bring stale times"
