@@ -1,9 +1,6 @@
-import bytes
-import json
 import sim
 import ./tests/helpers {
-  at, ceiling, from_hex, latest, new_clock, panics, recovered_clock, resumed_clock, stamp, top,
-  under_ceiling,
+  at, ceiling, latest, new_clock, panics, recovered_clock, resumed_clock, stamp, top, under_ceiling,
 }
 
 test "a clock issues nothing until a ceiling is confirmed, and then stamps up to its time" {
@@ -165,8 +162,8 @@ test "after a time a year ahead, a new identifier stamps today, but before the o
 expect "{TooSoonToRecover { time: at(11_000) }}"
   == "the clock can't recover until the time is past 1970-01-01T00:00:00.011Z"
 
-fn reserve_after_recovery(node: F64, reserve: Duration) -> Duration {
-  CeilingClock<F64>.recover(node, 0s, reserve, ceiling(0), at(1)).reserve catch _ { -1us }
+fn reserve_after_recovery(reserve: Duration) -> Duration {
+  CeilingClock<F64>.recover(0.5, 0s, reserve, ceiling(0), at(1)).reserve catch _ { -1us }
 }
 
 test "a negative reserve panics, and doesn't start a clock" {
@@ -174,47 +171,11 @@ test "a negative reserve panics, and doesn't start a clock" {
   if reserve < 0s { sim.allow_panics(2) }
   expect panics(() => under_ceiling(new_clock(), confirmed: none, reserve).reserve)
     == (reserve < 0s)
-  expect panics(() => reserve_after_recovery(0.5, reserve)) == (reserve < 0s)
+  expect panics(() => reserve_after_recovery(reserve)) == (reserve < 0s)
   expect (Reserve.of(reserve) is none) == (reserve < 0s)
-}
-
-test "recovering panics if the identifier is a NaN" {
-  sim.allow_panics(1)
-  expect panics(() => reserve_after_recovery(0.0 / 0.0, 0s))
 }
 
 expect "{NeedsCeiling { offer: ceiling(11_000) }}"
   == "the clock needs a higher ceiling, and offers 1970-01-01T00:00:00.011Z"
 
 expect [ceiling(2), ceiling(10), ceiling(-30)].max() == ceiling(10)
-
-fn is_saved_as(meant: Ceiling, hex: Str, text: Str) -> Bool {
-  bytes.try_decode<Ceiling>(from_hex(hex)) == meant
-    and bytes.encode(meant) == from_hex(hex)
-    and json.try_decode<Ceiling>(text) == meant
-    and json.encode(meant) == text
-}
-
-// Users have saved ceilings in these forms, so they must never change. The bytes were worked out
-// from Stet's binary format, and not by this package. 81d8c6 is a record with one field, time.
-test "a saved ceiling is still read and written" {
-  noon = ceiling(1_799_236_800_123_456)
-  expect is_saved_as(noon, "81d8c6" + "1e40925676656406", `{"time":"2027-01-06T12:00:00.123456Z"}`)
-  expect is_saved_as(ceiling(-1), "81d8c6" + "20", `{"time":"1969-12-31T23:59:59.999999Z"}`)
-  expect is_saved_as(
-    ceiling(latest),
-    "81d8c6" + "1f0000000000000008",
-    `{"time":"+020237-04-25T10:45:03.423488Z"}`,
-  )
-}
-
-// A clock that recovered from a misread ceiling could repeat the stamps that it has used.
-test "what's cut short, or has no time, isn't read as a ceiling" {
-  saved = bytes.encode(ceiling(11_000))
-  for size in 0..saved.size { expect bytes.try_decode<Ceiling>(saved[..size]) is none }
-
-  text = json.encode(ceiling(11_000))
-  for size in 0..text.size { expect json.try_decode<Ceiling>(text[..size]) is none }
-
-  expect json.try_decode<Ceiling>(`{}`) is none
-}

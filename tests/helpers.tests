@@ -1,6 +1,7 @@
 // What the tests share. Every time that's written as a number is in microseconds since 1970.
-import codec
+import bytes
 import hlc { HybridClock, Limit, Stamp }
+import json
 import tasks
 import hlc/ceilings { Ceiling, CeilingClock, Reserve }
 
@@ -8,6 +9,12 @@ pub const latest = 1 << 59        // The latest possible time. The first is -lat
 pub const top: u32 = 0xffff_ffff  // The highest counter.
 
 pub type EdgeCounter = u32 where it <= 2 or it >= top - 2
+
+// An identifier of the user's own.
+pub data Device { site: Text, number: u16 }
+
+Device is Ordered
+pub Device is bytes.Bytes, json.Json
 
 pub fn at(micros: Int) -> Moment { Moment.checked_from_micros(micros) else panic("a Moment") }
 
@@ -39,8 +46,6 @@ pub fn under_ceiling(
 pub fn recovered_clock(saved: Int, now: Int) -> CeilingClock<Text> {
   CeilingClock<Text>.recover("me", max_ahead: 500us, reserve: 1000us, ceiling(saved), at(now))
 }
-
-pub fn from_hex(hex: Str) -> List<u8> { codec.from_hex(hex) else panic("hex digits") }
 
 pub fn panics<T: Plain>(step: fn() -> T) -> Bool {
   _ = tasks.isolated(() => step()) catch tasks.StopReport(_) { return true }
