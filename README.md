@@ -298,17 +298,17 @@ keeping it safe, and recovering from the greatest, are up to you.
   cost of copying it.
 - **That a clock can't be copied,** or have its fields set. The compiler enforces that, and
   test/misuse.sh checks that it refuses programs that try.
-- **That saved stamps and ceilings stay readable.** hlc.tests holds the exact bytes and JSON of three
+- **That saved stamps and ceilings stay readable.** tests/saved_forms.tests holds the exact bytes and JSON of three
   stamps, one for each of Int, Text and a record. It also tries some that are cut short or out of range.
-  ceilings.tests holds those of three ceilings.
+  It also holds those of three ceilings.
 - **That an identifier with a NaN is refused.** It's checked at run time, and the proofs rely on that.
 - **The ceiling example,** including that its stamps stay in order and that it never lowers the saved
   ceiling. demo/ceiling.tests runs its code as simulated processes that overlap, are killed, lose power and
   meet disk faults, and test/restarts.py runs it as real ones. It relies on the disk's syncs and locks.
 - **Sharing a clock between tasks,** and how stamps and failures are printed.
 
-Three clocks that exchange stamps and restart are also compared with a model (tests/network.tests),
-and so is one that crashes under a ceiling (tests/crashes.tests). test/readme.sh runs the first example
+Three clocks that exchange stamps and restart are also compared with a model (tests/plain_model.tests),
+and so is one that crashes under a ceiling (tests/ceiling_model.tests). test/readme.sh runs the first example
 above, and checks that demo/ceiling.stet is the second.
 
 A negative limit or reserve is checked at run time, by a panic, so make one that comes from outside with

@@ -1,6 +1,5 @@
-// Tests of a clock under a ceiling with crashes or several tasks, as the package's users see it.
+// Compares a clock that crashes under a ceiling with a model.
 import hlc { CounterOverflow, HybridClock, Stamp, TooFarAhead }
-import tasks
 import hlc/ceilings { Ceiling, CeilingClock, NeedsCeiling }
 import ./helpers { EdgeCounter, at, ceiling, top }
 
@@ -144,32 +143,4 @@ test "a clock matches a model, and never goes back, as times jump and it crashes
       model.stamps.push(stamp)
     }
   }
-}
-
-shared port Stamps = CeilingClock<Int> { offer, confirm, tick, receive }
-
-// Returns a stamp, and the ceiling that had to be saved for it, if any. Other tasks run meanwhile.
-fn stamp_after_saving(task: Int, peer: Stamp<Int>) -> (Stamp<Int>, Ceiling?) {
-  now = at(task * 10)
-  offer = Stamps.offer(now)
-  _ = tasks.sleep(1ms)  // Nothing cancels it.
-  if offer is some(saved) { Stamps.confirm(saved) }
-  _ = tasks.sleep(0s)
-  (if task < 2 { Stamps.receive(peer, now) } else { Stamps.tick(now) }, offer)
-}
-
-test "tasks that share a clock, and confirm in any order, get different stamps under its ceiling"
-    with Stamps = CeilingClock<Int>.new(HybridClock<Int>.new(0, max_ahead), reserve: 8us) {
-  simulate(only: [], () => {
-    peer = Stamp<Int> { time: at(3), counter: 7, node: 9 }
-    results = tasks.map_index(4, task => stamp_after_saving(task, peer))
-    stamps = results.map(((stamp, _)) => stamp)
-    expect Set.of(stamps).size == 4
-    expect stamps[0] > peer and stamps[1] > peer
-
-    expect results.filter_map(((_, saved)) => saved).max() == ceiling(38)
-    expect stamps.all(stamp => stamp.time <= at(38))
-    expect Stamps.tick(at(38)).time == at(38)
-    expect Stamps.tick(at(39)) fails NeedsCeiling { offer: ceiling(47) }
-  })
 }

@@ -1,6 +1,5 @@
-// Tests of several clocks or tasks together, which use the package as its users do.
+// Compares three plain clocks, which exchange stamps and restart, with a model.
 import hlc { CounterOverflow, HybridClock, Stamp, TooFarAhead }
-import tasks
 import ./helpers { EdgeCounter, at, top }
 
 const max_ahead = 3us
@@ -92,48 +91,4 @@ test "three clocks match a model as times jump, messages repeat and nodes restar
       sent.push(stamp)
     }
   }
-}
-
-shared port Stamps = HybridClock<Int> { tick, receive }
-
-test "tasks that share a clock get different stamps, though they bring stale times"
-    with Stamps = HybridClock<Int>.new(0, max_ahead) {
-  simulate(() => {
-    stamps = tasks.map([3ms, 0ms, 1ms, 1ms], delay => {
-      now = Clock.now()
-      _ = tasks.sleep(delay)  // Nothing cancels it.
-      Stamps.tick(now)
-    })
-
-    expect Set.of(stamps).size == 4
-  })
-}
-
-test "tasks that tick and receive on one clock get different stamps, each after its cause"
-    with Stamps = HybridClock<Int>.new(0, max_ahead) {
-  simulate(only: [], () => {
-    peer = Stamp<Int> { time: at(3), counter: 7, node: 9 }
-    stamps = tasks.map_index(4, task => {
-      _ = tasks.sleep(1ms)  // Nothing cancels it.
-      if task < 2 { Stamps.receive(peer, at(task)) } else { Stamps.tick(at(task)) }
-    })
-
-    expect Set.of(stamps).size == 4
-    expect stamps[0] > peer and stamps[1] > peer
-  })
-}
-
-const nearly_full = Stamp<Int> { time: Moment.epoch(), counter: top - 2, node: 0 }
-
-test "tasks that compete for the last two counter values get one each, and the rest move on"
-    with Stamps = HybridClock<Int>.resume(0, max_ahead, nearly_full) {
-  stamps = tasks.map_index(4, _ => Stamps.tick(at(0))).sorted()
-  expect stamps.map(stamp => (stamp.time.micros(), stamp.counter))
-    == [(0, top - 1), (0, top), (1, 0), (1, 1)]
-}
-
-test "tasks that compete for the last two counter values at the limit get one each, and no more"
-    with Stamps = HybridClock<Int>.resume(0, max_ahead, nearly_full) {
-  counters = tasks.map_index(4, _ => some(Stamps.tick(at(-3)).counter catch _ { return none }))
-  expect counters.filter_map(counter => counter).sorted() == [top - 1, top]
 }
