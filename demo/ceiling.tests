@@ -290,3 +290,42 @@ test "a running node whose ceiling has gone doesn't save another, which could be
     expect run_command("").exit_code == 0 and read_file("oslo.ceiling") is none
   })
 }
+
+fn stamp_with_emptied_ceiling() -> u8 {
+  var node = start(is_new: true) catch e { panic("{e}") }
+  write_file("oslo.ceiling", "")
+  expect stamp(edit node) fails _
+  expect node.clock.last is none
+  0
+}
+
+test "a running node whose ceiling has been emptied issues nothing, and leaves it empty" {
+  scenarios.run(stamp_with_emptied_ceiling, autostart: false, () => {
+    expect run_command("").exit_code == 0
+    expect read_file("oslo.ceiling") is some(saved) and saved.is_empty()
+  })
+}
+
+fn refuse_distant_peer() {
+  var node = start(is_new: true)
+  first = stamp(edit node)
+  saved = read_file("oslo.ceiling") else panic("a ceiling")
+
+  peer = Stamp<Text> { time: Clock.now() + 10s, counter: 0, node: "lima" }
+  expect receive(edit node, peer) fails hlc.TooFarAhead { .. }
+  expect read_file("oslo.ceiling") == saved
+
+  next = stamp(edit node)
+  expect next > first and next.time <= Clock.now()
+}
+
+fn process_with_distant_peer() -> u8 {
+  refuse_distant_peer() catch e { return io.report(1, "{e}") }
+  0
+}
+
+test "a distant peer raises neither the saved ceiling nor the node's stamps" {
+  scenarios.run(process_with_distant_peer, autostart: false, () => {
+    expect run_command("").exit_code == 0
+  })
+}

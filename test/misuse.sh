@@ -22,6 +22,10 @@ END
   report=$(stet check "$program" 2>&1)
 }
 
+accepted() {
+  check "$1" || { printf '%s\n' "$report"; exit 1; }
+}
+
 # Takes the compiler's error code and the line. Without the code, a typo would count as a refusal.
 refused() {
   if check "$2" || ! printf '%s\n' "$report" | grep -q "error: $1:"; then
@@ -30,7 +34,7 @@ refused() {
   fi
 }
 
-check '_ = (clock.node, clock.max_ahead, clock.last)' || { printf '%s\n' "$report"; exit 1; }
+accepted '_ = (clock.node, clock.max_ahead, clock.last)'
 
 refused unmet-trait 'var twin = copy clock; _ = twin.tick(Clock.now())'
 refused use-after-move 'var twin = clock; _ = twin.tick(Clock.now())'
@@ -45,7 +49,11 @@ refused literal-range 'clock = HybridClock<Int>.new(1, max_ahead: -1us)'
 
 # The same goes for a clock under a ceiling, which also uses up the clock that it's made from.
 capped='var capped = CeilingClock<Int>.new(HybridClock<Int>.new(2, max_ahead: 1s), reserve: 1s)'
-check "$capped; capped.confirm(Ceiling { time: Clock.now() })" || { printf '%s\n' "$report"; exit 1; }
+accepted "$capped; capped.confirm(Ceiling { time: Clock.now() })"
+
+# Users read all of these, so they have to stay fields.
+fields='capped.node, capped.max_ahead, capped.reserve, capped.last, capped.ceiling, capped.earliest'
+accepted "$capped; _ = ($fields)"
 
 refused use-after-move '_ = CeilingClock<Int>.new(clock, reserve: 1s)'
 refused unmet-trait "$capped; var twin = copy capped; _ = twin.tick(Clock.now())"

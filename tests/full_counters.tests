@@ -99,6 +99,14 @@ test "a clock that's already beyond the limit moves on" {
   expect full_clock(50_000).receive(stamp(10_500, top, "peer"), at(10_000)) == stamp(50_001, 0)
 }
 
+test "a full counter is refused at exactly the limit even if the time has gone back to there" {
+  var clock = new_clock()
+  expect clock.receive(stamp(10_400, top - 1, "peer"), at(10_000)) == stamp(10_400, top)
+  expect clock.tick(at(9900)) fails CounterOverflow { time: at(10_400) }
+  expect clock.last == stamp(10_400, top)
+  expect clock.tick(at(9899)) == stamp(10_401, 0)
+}
+
 test "a peer that keeps sending nearly full counters only stops events while one is at the limit" {
   var clock = new_clock(max_ahead: 3us)
   for now in 0..30 {
@@ -125,6 +133,13 @@ test "a stamp moves on to the latest possible time, and not from it" {
     .receive(stamp(latest, top, "peer"), at(latest - each(0, 1))) fails CounterOverflow {
       time: at(latest),
     }
+}
+
+test "with a limit that refuses nobody, one message stops a node for good" {
+  var clock = new_clock(max_ahead: latest * 1us)
+  expect clock.receive(stamp(latest, top - 1, "peer"), at(10_000)) == stamp(latest, top)
+  expect clock.tick(at(20_000)) fails CounterOverflow { time: at(latest) }
+  expect clock.tick(at(latest)) fails CounterOverflow { time: at(latest) }
 }
 
 // Under a ceiling.

@@ -28,6 +28,31 @@ test "a recovered clock needs a higher ceiling, and stays past the old one if th
   expect clock.tick(at(9000)) == stamp(12_301, 1)
 }
 
+test "a recovered clock ignores a lower ceiling, and takes a higher one that it never offered" {
+  var clock = recovered_clock(11_000, now: 11_001)
+  clock.confirm(ceiling(10_000))
+  expect clock.ceiling == ceiling(11_000)
+  expect clock.tick(at(10_000)) fails NeedsCeiling { offer: ceiling(12_001) }
+
+  clock.confirm(ceiling(20_000))
+  expect clock.tick(at(10_000)) == stamp(11_001, 0)
+  expect clock.offer(at(19_499)) is none
+  expect clock.offer(at(19_500)) == ceiling(20_500)
+}
+
+test "a clock stamps under a ceiling, and recovers from it, before 1970" {
+  var clock = under_ceiling(new_clock(), confirmed: none)
+  expect clock.tick(at(-2000)) fails NeedsCeiling { offer: ceiling(-1000) }
+  clock.confirm(ceiling(-1000))
+  expect clock.tick(at(-2000)) == stamp(-2000, 0)
+
+  expect recovered_clock(-1000, now: -1000) fails TooSoonToRecover { time: at(-1000) }
+  clock = recovered_clock(-1000, now: -999)
+  expect clock.tick(at(-999)) fails NeedsCeiling { offer: ceiling(1) }
+  clock.confirm(ceiling(1))
+  expect clock.tick(at(-999)) == stamp(-999, 0)
+}
+
 test "the latest possible ceiling can't be recovered from, but the one before it can" {
   expect recovered_clock(latest, now: each(-latest, 0, latest)) fails TooSoonToRecover {
     time: at(latest),

@@ -56,3 +56,11 @@ test "a received stamp is followed by one that's later than it, the last stamp a
   expect reply_to(50, 2, now: 40) == stamp(50, 6)
   expect reply_to(60, 2, now: 70) == stamp(70, 0)
 }
+
+test "a clock that receives its own stamp counts on, each time" {
+  var clock = new_clock()
+  own = clock.tick(at(10_000))
+  expect own == stamp(10_000, 0)
+  expect clock.receive(own, at(10_000)) == stamp(10_000, 1)
+  expect clock.receive(own, at(10_000)) == stamp(10_000, 2)
+}
