@@ -7,7 +7,7 @@ pub module
 import bytes { Bytes }
 import json { Json }
 import ./hlc { CounterOverflow, HybridClock, Limit, Reading, Stamp, TooFarAhead }
-import ./hlc { can_move_on, first_free, is_exhausted, time_reached }
+import ./hlc { can_move_on, first_free, is_exhausted, latest_micros, time_reached }
 
 must not panic
 
@@ -104,7 +104,8 @@ pub fn CeilingClock.offer(self, now: Moment) -> Ceiling? {
       and (2 * (ceiling.time.micros() - needed.micros()) > @reserve.micros()
         or offered_micros(needed, @reserve) <= ceiling.time.micros()))
 
-  time = @next_reading(now).time catch overflow { overflow.time }
+  // If a local event would be refused as an overflow, this goes by the full counter's time.
+  time = hlc.reading_for_tick(@last, now, @max_ahead, @earliest).time catch refusal { refusal.time }
   offer = @offer_for(time)
   ceiling = @ceiling else return offer
   if ceiling.time - time > @reserve / 2 or offer <= ceiling { none } else { offer }
@@ -142,7 +143,7 @@ pub fn CeilingClock.tick(edit self, now: Moment) -> Stamp<Node>
     result.time == time and result.counter == first_free(old @last, time)
   }
 
-  @issue(@next_reading(now))
+  @issue(hlc.reading_for_tick(@last, now, @max_ahead, @earliest))
 }
 
 // Accepts a peer's stamp, as `HybridClock.receive` does, if the ceiling covers the one to return.
@@ -175,17 +176,7 @@ pub fn CeilingClock.receive(edit self, peer: Stamp<Node>, now: Moment) -> Stamp<
     result.counter == max(first_free(old @last, time), first_free(some(peer), time))
   }
 
-  hlc.check_distance(peer.time, now, @max_ahead)
-  reading = hlc.reading_for_receive(@last, peer, @past_recovery(now)) catch full {
-    hlc.move_on(full, now, @max_ahead)
-  }
-
-  @issue(reading)
-}
-
-// The reading for a local event, whether or not the ceiling covers it.
-fn CeilingClock.next_reading(self, now: Moment) -> Reading {
-  hlc.reading_for_tick(@last, @past_recovery(now)) catch full { hlc.move_on(full, now, @max_ahead) }
+  @issue(hlc.reading_for_receive(@last, peer, now, @max_ahead, @earliest))
 }
 
 fn CeilingClock.issue(edit self, reading: Reading) -> Stamp<Node> {
@@ -196,10 +187,6 @@ fn CeilingClock.issue(edit self, reading: Reading) -> Stamp<Node> {
   @last = stamp
   stamp
 }
-
-// The stamps from before a crash may have any time up to the recovered ceiling, so a time that has
-// gone back there counts as the first one past it.
-fn CeilingClock.past_recovery(self, time: Moment) -> Moment { max(time, @earliest else time) }
 
 // A sum of a Moment and a Duration stops at the latest possible time, as an offer has to.
 fn CeilingClock.offer_for(self, time: Moment) -> Ceiling { Ceiling { time: time + @reserve } }
@@ -221,7 +208,7 @@ spec fn covers(ceiling: Ceiling?, time: Moment) -> Bool {
 
 // The time plus the reserve, or else the latest possible time, in microseconds.
 spec fn offered_micros(time: Moment, reserve: Reserve) -> Int {
-  min(time.micros() + reserve.micros(), 1 << 59)
+  min(time.micros() + reserve.micros(), latest_micros())
 }
 
 spec fn is_offer(offer: Ceiling, time: Moment, reserve: Reserve) -> Bool {

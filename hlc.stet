@@ -8,6 +8,9 @@ import json { Json }
 
 must not panic
 
+// The latest possible time, where the range of a Moment ends.
+const latest_time = Moment.epoch() + (1 << 59) * 1us
+
 // Stamps are ordered by time, then by counter, and then by node, so the fields have to stay in this
 // order. A cause sorts before its effects, but a stamp that sorts first needn't be a cause.
 //
@@ -42,7 +45,7 @@ pub data CounterOverflow { time: Moment }
 
 CounterOverflow is Shown {
   fn text(self) -> LogLine {
-    if @time + 1us == @time {  // A sum stops at the latest possible time.
+    if @time == latest_time {
       "the clock's counter is full at {@time}, which is the latest possible time"
     } else {
       "the clock's counter is full at {@time}, which is exactly max_ahead ahead"
@@ -102,7 +105,7 @@ pub fn HybridClock.tick(edit self, now: Moment) -> Stamp<Node> fails CounterOver
     result.time == time and result.counter == first_free(old @last, time)
   }
 
-  @issue(reading_for_tick(@last, now) catch full { move_on(full, now, @max_ahead) })
+  @issue(reading_for_tick(@last, now, @max_ahead))
 }
 
 // Accepts a peer's stamp, and returns a later one for the event of receiving it. A stamp from the
@@ -132,8 +135,7 @@ pub fn HybridClock.receive(edit self, peer: Stamp<Node>, now: Moment) -> Stamp<N
     result.counter == max(first_free(old @last, time), first_free(some(peer), time))
   }
 
-  check_distance(peer.time, now, @max_ahead)
-  @issue(reading_for_receive(@last, peer, now) catch full { move_on(full, now, @max_ahead) })
+  @issue(reading_for_receive(@last, peer, now, @max_ahead))
 }
 
 fn HybridClock.issue(edit self, reading: Reading) -> Stamp<Node> {
@@ -142,28 +144,7 @@ fn HybridClock.issue(edit self, reading: Reading) -> Stamp<Node> {
   stamp
 }
 
-// This is measured from `now` and not from the last stamp, or else a series of stamps could drag
-// the clock any distance ahead.
-internal fn check_distance(peer_time: Moment, now: Moment, max_ahead: Limit) {
-  ahead = peer_time - now
-  if ahead > max_ahead { fail TooFarAhead { ahead, max_ahead } }
-}
-
-internal fn reading_for_tick<Node: Ordered + Copy + Owned>(
-  last: Stamp<Node>?,
-  now: Moment,
-) -> Reading {
-  if last is some(own) { own.reading().next(now) } else { Reading.first(now) }
-}
-
-internal fn reading_for_receive<Node: Ordered + Copy + Owned>(
-  last: Stamp<Node>?,
-  peer: Stamp<Node>,
-  now: Moment,
-) -> Reading {
-  latest = if last is some(own) { max(own.reading(), peer.reading()) } else { peer.reading() }
-  latest.next(now)
-}
+// Both kinds of clock choose their stamps by the code below.
 
 // A stamp without its node. A new stamp always has a later reading than its causes, so that it
 // sorts after them whichever nodes they came from.
@@ -175,23 +156,50 @@ fn Stamp.reading(self) -> Reading { Reading { time: @time, counter: @counter } }
 
 fn Reading.first(time: Moment) -> Reading { Reading { time, counter: 0 } }
 
-// Returns the earliest reading that's later than this one and isn't behind `now`. If the counter is
-// full, it fails, and `move_on` decides what happens.
-fn Reading.next(self, now: Moment) -> Reading {
-  if now > @time { return Reading.first(now) }
-  counter = @counter.checked_add(1) else fail CounterOverflow { time: @time }
-  Reading { time: @time, counter }
+// Returns the first reading that's later than `cause`, and isn't behind `now` or `earliest`.
+fn next_reading(cause: Reading?, now: Moment, max_ahead: Limit, earliest: Moment?) -> Reading {
+  lowest = max(now, earliest else now)
+  Reading { time, counter } = cause else return Reading.first(lowest)
+  if time < lowest { return Reading.first(lowest) }
+  if counter.checked_add(1) is some(next) { return Reading { time, counter: next } }
+
+  // The counter is full, so the stamp moves on, unless that would cross the limit. A clock that's
+  // already beyond it may move on, since only its own time going back, or resuming, put it there.
+  if time - now == max_ahead or time == latest_time { fail CounterOverflow { time } }
+  Reading.first(time + 1us)
 }
 
-// Returns the first reading after a full counter, unless that would cross the limit. A clock that's
-// already beyond it may move on, since only its own time going back, or resuming, can put it there.
-internal fn move_on(full: CounterOverflow, now: Moment, max_ahead: Limit) -> Reading {
-  later = full.time + 1us  // This stops at the latest possible time.
-  if full.time - now == max_ahead or later == full.time { fail full }
-  Reading.first(later)
+// A local event's only cause is the last stamp. Only a recovered CeilingClock has an `earliest`.
+internal fn reading_for_tick<Node: Ordered + Copy + Owned>(
+  last: Stamp<Node>?,
+  now: Moment,
+  max_ahead: Limit,
+  earliest: Moment? = none,
+) -> Reading {
+  next_reading(last?.reading(), now, max_ahead, earliest)
+}
+
+// Refuses a distant peer. Otherwise the cause is the later of its stamp and the last one.
+internal fn reading_for_receive<Node: Ordered + Copy + Owned>(
+  last: Stamp<Node>?,
+  peer: Stamp<Node>,
+  now: Moment,
+  max_ahead: Limit,
+  earliest: Moment? = none,
+) -> Reading {
+  // This is measured from `now` and not from the last stamp, or else a series of stamps could drag
+  // the clock any distance ahead.
+  ahead = peer.time - now
+  if ahead > max_ahead { fail TooFarAhead { ahead, max_ahead } }
+
+  cause = if last is some(own) { max(own.reading(), peer.reading()) } else { peer.reading() }
+  next_reading(cause, now, max_ahead, earliest)
 }
 
 // The clocks' claims are written in terms of these definitions, which are never compiled.
+
+// The latest possible time. It's kept apart from `latest_time`, so that the claims check that.
+internal spec fn latest_micros() -> Int { 1 << 59 }
 
 // The later of `now` and the stamp's time.
 internal spec fn time_reached<Node: Ordered + Copy + Owned>(
@@ -220,5 +228,6 @@ internal spec fn is_exhausted<Node: Ordered + Copy + Owned>(
 // Whether there's a microsecond after `time`, and going on to it wouldn't cross the limit.
 internal spec fn can_move_on(time: Moment, now: Moment, max_ahead: Limit) -> Bool {
   ahead = time.micros() - now.micros()
-  time.micros() < 1 << 59 and (ahead + 1 <= max_ahead.micros() or ahead > max_ahead.micros())
+  time.micros() < latest_micros()
+    and (ahead + 1 <= max_ahead.micros() or ahead > max_ahead.micros())
 }

@@ -3,7 +3,7 @@
 import bytes
 import json
 import ./ceilings { Ceiling, CeilingClock, NeedsCeiling, Reserve }
-import ./hlc { HybridClock, Limit, Stamp }
+import ./hlc { HybridClock, Limit, Stamp, latest_micros }
 
 // Stamps sort by time, then counter, then node, and tie only if all three are the same.
 pub fn stamps_sort_by_parts<Node: Ordered + Copy + Owned>(a: Stamp<Node>, b: Stamp<Node>) {
@@ -252,7 +252,7 @@ pub fn local_events_fit<Node: Ordered + Copy + Owned>(
 }
 
 spec fn is_at_edge(time: Moment, now: Moment, max_ahead: Limit) -> Bool {
-  time - now == max_ahead or time.micros() == 1 << 59
+  time - now == max_ahead or time.micros() == latest_micros()
 }
 
 // Whatever its counter, a peer's stamp can only hold up local events in the one microsecond when
