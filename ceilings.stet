@@ -6,7 +6,7 @@ pub module
 
 import bytes { Bytes }
 import json { Json }
-import ./hlc { CounterOverflow, HybridClock, Limit, Reading, Stamp, TooFarAhead }
+import ./hlc { CounterOverflow, HybridClock, Limit, Stamp, TooFarAhead }
 import ./hlc { can_move_on, first_free, is_exhausted, latest_micros, time_reached }
 
 must not panic
@@ -35,14 +35,17 @@ TooSoonToRecover is Shown {
   fn text(self) -> LogLine { "the clock can't recover until the time is past {@time}" }
 }
 
-// One node's clock, which gives a HybridClock's stamps, but none whose time is past its ceiling.
+// One node's clock, which adds two bounds to a HybridClock's stamps. A time that's below `earliest`
+// is raised to it, and one that's above `ceiling` is refused.
+//
+// It has a HybridClock's three fields, and not a HybridClock, because users read them as its own.
 pub unique type CeilingClock<Node: Ordered + Copy + Owned> {
   pub readonly node: Node,
   pub readonly max_ahead: Limit,
   pub readonly reserve: Reserve,
   pub readonly last: Stamp<Node>?,  // The last stamp that it issued, or else resumed from.
   pub readonly ceiling: Ceiling?,   // The highest that has been confirmed.
-  pub readonly earliest: Moment?,   // After a recovery, the earliest time that a stamp can have.
+  pub readonly earliest: Moment?,   // After a recovery, the first time past the old ceiling.
 } where node == node
   claim every method {
     identical(@node, old @node) and @max_ahead == old @max_ahead and @reserve == old @reserve
@@ -89,12 +92,14 @@ pub fn CeilingClock.recover(
 
   // Without this, each crash could put the node's stamps another reserve ahead of its time.
   if now <= saved.time { fail TooSoonToRecover { time: saved.time } }
+
+  // The stamps from before the crash may have any time up to the ceiling, and `now` may go back.
   CeilingClock { node, max_ahead, reserve, last: none, ceiling: saved, earliest: saved.time + 1us }
 }
 
 // Returns a ceiling to save and confirm, if a save is due. It's always higher than the clock's.
 pub fn CeilingClock.offer(self, now: Moment) -> Ceiling? {
-  spec reached = time_needed(self, now)
+  spec reached = time_reached(@last, raised_to(@earliest, now))
   spec moves_on = is_exhausted(@last, reached) and can_move_on(reached, now, @max_ahead)
   spec needed = if moves_on { reached + 1us } else { reached }
 
@@ -123,7 +128,7 @@ pub fn CeilingClock.confirm(edit self, saved: Ceiling) {
 // Returns a stamp for a local event, as `HybridClock.tick` does, if the ceiling covers it.
 pub fn CeilingClock.tick(edit self, now: Moment) -> Stamp<Node>
     fails CounterOverflow | NeedsCeiling {
-  spec reached = time_needed(old self, now)
+  spec reached = time_reached(old @last, raised_to(old @earliest, now))
   spec is_full = is_exhausted(old @last, reached)
   spec overflows = is_full and not can_move_on(reached, now, old @max_ahead)
   spec time = if is_full { reached + 1us } else { reached }
@@ -143,14 +148,16 @@ pub fn CeilingClock.tick(edit self, now: Moment) -> Stamp<Node>
     result.time == time and result.counter == first_free(old @last, time)
   }
 
-  @issue(hlc.reading_for_tick(@last, now, @max_ahead, @earliest))
+  reading = hlc.reading_for_tick(@last, now, @max_ahead, @earliest)
+  @check_ceiling(reading.time)
+  hlc.issue(reading, @node, edit @last)
 }
 
 // Accepts a peer's stamp, as `HybridClock.receive` does, if the ceiling covers the one to return.
 pub fn CeilingClock.receive(edit self, peer: Stamp<Node>, now: Moment) -> Stamp<Node>
     fails TooFarAhead | CounterOverflow | NeedsCeiling {
   spec is_distant = peer.time - now > old @max_ahead
-  spec reached = max(time_needed(old self, now), peer.time)
+  spec reached = max(time_reached(old @last, raised_to(old @earliest, now)), peer.time)
   spec is_full = is_exhausted(old @last, reached) or is_exhausted(some(peer), reached)
   spec overflows = is_full and not can_move_on(reached, now, old @max_ahead)
   spec time = if is_full { reached + 1us } else { reached }
@@ -176,16 +183,14 @@ pub fn CeilingClock.receive(edit self, peer: Stamp<Node>, now: Moment) -> Stamp<
     result.counter == max(first_free(old @last, time), first_free(some(peer), time))
   }
 
-  @issue(hlc.reading_for_receive(@last, peer, now, @max_ahead, @earliest))
+  reading = hlc.reading_for_receive(@last, peer, now, @max_ahead, @earliest)
+  @check_ceiling(reading.time)
+  hlc.issue(reading, @node, edit @last)
 }
 
-fn CeilingClock.issue(edit self, reading: Reading) -> Stamp<Node> {
-  is_covered = @ceiling is some(ceiling) and reading.time <= ceiling.time
-  if not is_covered { fail NeedsCeiling { offer: @offer_for(reading.time) } }
-
-  stamp = Stamp { time: reading.time, counter: reading.counter, node: @node }
-  @last = stamp
-  stamp
+fn CeilingClock.check_ceiling(self, time: Moment) {
+  is_covered = @ceiling is some(ceiling) and time <= ceiling.time
+  if not is_covered { fail NeedsCeiling { offer: @offer_for(time) } }
 }
 
 // A sum of a Moment and a Duration stops at the latest possible time, as an offer has to.
@@ -193,13 +198,8 @@ fn CeilingClock.offer_for(self, time: Moment) -> Ceiling { Ceiling { time: time 
 
 // The claims above are written in terms of these definitions, which are never compiled.
 
-// The time that a local event's stamp would have, unless it moves on.
-spec fn time_needed<Node: Ordered + Copy + Owned>(
-  clock: CeilingClock<Node>,
-  now: Moment,
-) -> Moment {
-  reached = time_reached(clock.last, now)
-  if clock.earliest is some(earliest) and earliest > reached { earliest } else { reached }
+spec fn raised_to(earliest: Moment?, now: Moment) -> Moment {
+  if earliest is some(time) and time > now { time } else { now }
 }
 
 spec fn covers(ceiling: Ceiling?, time: Moment) -> Bool {

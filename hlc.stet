@@ -4,6 +4,7 @@
 pub module
 
 import bytes { Bytes }
+import hint
 import json { Json }
 
 must not panic
@@ -105,7 +106,8 @@ pub fn HybridClock.tick(edit self, now: Moment) -> Stamp<Node> fails CounterOver
     result.time == time and result.counter == first_free(old @last, time)
   }
 
-  @issue(reading_for_tick(@last, now, @max_ahead))
+  reading = reading_for_tick(@last, now, @max_ahead)
+  issue(reading, @node, edit @last)
 }
 
 // Accepts a peer's stamp, and returns a later one for the event of receiving it. A stamp from the
@@ -135,16 +137,11 @@ pub fn HybridClock.receive(edit self, peer: Stamp<Node>, now: Moment) -> Stamp<N
     result.counter == max(first_free(old @last, time), first_free(some(peer), time))
   }
 
-  @issue(reading_for_receive(@last, peer, now, @max_ahead))
+  reading = reading_for_receive(@last, peer, now, @max_ahead)
+  issue(reading, @node, edit @last)
 }
 
-fn HybridClock.issue(edit self, reading: Reading) -> Stamp<Node> {
-  stamp = Stamp { time: reading.time, counter: reading.counter, node: @node }
-  @last = stamp
-  stamp
-}
-
-// Both kinds of clock choose their stamps by the code below.
+// Both kinds of clock choose and issue their stamps by the code below.
 
 // A stamp without its node. A new stamp always has a later reading than its causes, so that it
 // sorts after them whichever nodes they came from.
@@ -161,10 +158,11 @@ fn next_reading(cause: Reading?, now: Moment, max_ahead: Limit, earliest: Moment
   lowest = max(now, earliest else now)
   Reading { time, counter } = cause else return Reading.first(lowest)
   if time < lowest { return Reading.first(lowest) }
-  if counter.checked_add(1) is some(next) { return Reading { time, counter: next } }
+  if counter < u32.max_value() { return Reading { time, counter: counter + 1 } }
 
   // The counter is full, so the stamp moves on, unless that would cross the limit. A clock that's
   // already beyond it may move on, since only its own time going back, or resuming, put it there.
+  hint.cold_path()  // Without this, every other stamp is a little slower.
   if time - now == max_ahead or time == latest_time { fail CounterOverflow { time } }
   Reading.first(time + 1us)
 }
@@ -194,6 +192,19 @@ internal fn reading_for_receive<Node: Ordered + Copy + Owned>(
 
   cause = if last is some(own) { max(own.reading(), peer.reading()) } else { peer.reading() }
   next_reading(cause, now, max_ahead, earliest)
+}
+
+// Makes the node's stamp for a reading, and keeps it as the last.
+internal fn issue<Node: Ordered + Copy + Owned>(
+  reading: Reading,
+  node: Node,
+  edit last: Stamp<Node>?,
+) -> Stamp<Node> {
+  require node == node
+
+  stamp = Stamp { time: reading.time, counter: reading.counter, node }
+  last = stamp
+  stamp
 }
 
 // The clocks' claims are written in terms of these definitions, which are never compiled.

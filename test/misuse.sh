@@ -43,7 +43,7 @@ refused private-field 'clock.last = none'
 refused private-field 'clock.node = 2'
 refused private-field 'clock.max_ahead = 2s'
 refused private-field 'clock = HybridClock<Int> { node: 1, max_ahead: 1s, last: none }'
-refused not-public '_ = clock.issue(todo())'
+refused not-listed 'var last = copy clock.last; _ = hlc.issue(todo(), 1, edit last)'
 
 refused literal-range 'clock = HybridClock<Int>.new(1, max_ahead: -1us)'
 
@@ -65,6 +65,6 @@ refused private-field "$capped; capped.earliest = none"
 refused private-field "$capped; capped.node = 3"
 refused private-field "$capped; capped.max_ahead = 2s"
 refused private-field "$capped; capped.reserve = 2s"
-refused not-public "$capped; _ = capped.issue(todo())"
+refused not-public "$capped; capped.check_ceiling(Clock.now())"
 
 refused literal-range '_ = CeilingClock<Int>.new(HybridClock<Int>.new(2, 1s), reserve: -1us)'
