@@ -23,7 +23,7 @@ fn use_every_law<Node: Ordered + Copy + Owned>(
   _ = nodes_never_collide(edit one, [event], edit other, [event])
   _ = stamps_stay_near(max_ahead, stamp.node, [event], event, event.now)
   local_events_fit(stamp.node, max_ahead, [event.now])
-  peers_never_jam(edit one, stamp, event.now, event.now)
+  peers_jam_only_at_edge(edit one, stamp, event.now, event.now)
 
   crash = CeilingEvent<Node> { now: event.now, action: :crash }
   _ = crashes_keep_order(other, max_ahead, [crash])
@@ -37,7 +37,7 @@ fn use_every_law<Node: Ordered + Copy + Owned>(
   _ = ceilings_change_no_stamp(edit one, edit machine.clock, stamp, event.now)
   offers_are_enough(edit machine.clock, stamp, event.now)
   _ = asking_is_enough(edit machine.clock, stamp, event.now)
-  _ = offers_only_rise(edit machine, crash)
+  _ = offers_exceed_confirmed(edit machine, crash)
 }
 
 pub fn with_int_identifiers(stamp: Stamp<Int>, max_ahead: Limit, event: Event<Int>) {

@@ -46,11 +46,14 @@ test "the law about the limit is given the stamp that follows a history" {
 test "the law about jamming receives the peer's stamp, and then ticks" {
   var clock = new_clock(max_ahead)
   peer = stamp(100, top - 1, "peer")
-  expect peers_never_jam(edit clock, peer, at(0), at(0)) fails CounterOverflow { time: at(100) }
-  peers_never_jam(edit clock, peer, at(0), at(101))
+  expect peers_jam_only_at_edge(edit clock, peer, at(0), at(0)) fails CounterOverflow {
+    time: at(100),
+  }
+
+  peers_jam_only_at_edge(edit clock, peer, at(0), at(101))
   expect clock.last == stamp(101, 0)
 
-  peers_never_jam(edit clock, stamp(181, top - 1, "peer"), at(101), at(101))
+  peers_jam_only_at_edge(edit clock, stamp(181, top - 1, "peer"), at(101), at(101))
   expect clock.last == stamp(182, 0)
 }
 
@@ -106,5 +109,5 @@ test "the laws about offers get one, and make their calls" {
   expect asking_is_enough(edit clock, none, at(170)) == stamp(170, 0)
 
   var machine = Machine { clock, saved: none }
-  expect offers_only_rise(edit machine, step(270, :ask)) == :offered(ceiling(470))
+  expect offers_exceed_confirmed(edit machine, step(270, :ask)) == :offered(ceiling(470))
 }

@@ -141,8 +141,9 @@ pub fn ceilings_change_no_stamp<Node: Ordered + Copy + Owned>(
   }
 
   action: Action<Node> = if peer is some(received) { :receive(received) } else { :tick }
-  today = apply(edit plain, Event { now, action })
-  (today, some(stamp_under_ceiling(edit clock, peer, now) catch _ { return (today, none) }))
+  plain_stamp = apply(edit plain, Event { now, action })
+  ceiling_stamp = stamp_under_ceiling(edit clock, peer, now) catch _ { return (plain_stamp, none) }
+  (plain_stamp, ceiling_stamp)
 }
 
 // Once the offer in a refusal is confirmed, the same call succeeds.
@@ -176,9 +177,9 @@ pub fn asking_is_enough<Node: Ordered + Copy + Owned>(
   stamp_under_ceiling(edit clock, peer, now)
 }
 
-// Every offer is above the confirmed ceiling, and no earlier than the last stamp. So a node that
-// confirms each save before it makes another can write over the one before.
-pub fn offers_only_rise<Node: Ordered + Copy + Owned>(
+// When it's made, an offer is above the confirmed ceiling, and no earlier than the last stamp. One
+// that's kept may be below the ceiling by the time it's saved, so a node has to save the greater.
+pub fn offers_exceed_confirmed<Node: Ordered + Copy + Owned>(
   edit machine: Machine<Node>,
   event: CeilingEvent<Node>,
 ) -> Answer<Node> {
@@ -194,7 +195,10 @@ pub fn offers_only_rise<Node: Ordered + Copy + Owned>(
 }
 
 // With an identifier of a fixed size, no call under a ceiling hangs, allocates or crashes.
-pub fn any_ceiling_step(edit machine: Machine<Int>, event: CeilingEvent<Int>) -> Answer<Int> {
+pub fn ceiling_calls_end_cleanly(
+  edit machine: Machine<Int>,
+  event: CeilingEvent<Int>,
+) -> Answer<Int> {
   claim terminates
   claim never allocates
   claim never panics

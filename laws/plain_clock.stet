@@ -115,13 +115,14 @@ pub fn local_events_fit<Node: Ordered + Copy + Owned>(
   }
 }
 
+// Whether `time` is exactly the limit ahead, or is the latest possible time.
 spec fn is_at_edge(time: Moment, now: Moment, max_ahead: Limit) -> Bool {
   time - now == max_ahead or time.micros() == latest_micros()
 }
 
 // Whatever its counter, a peer's stamp can only hold up local events in the one microsecond when
 // it's exactly the limit ahead. The exception is a stamp with the latest possible time.
-pub fn peers_never_jam<Node: Ordered + Copy + Owned>(
+pub fn peers_jam_only_at_edge<Node: Ordered + Copy + Owned>(
   edit clock: HybridClock<Node>,
   peer: Stamp<Node>,
   now: Moment,
@@ -139,7 +140,12 @@ pub fn peers_never_jam<Node: Ordered + Copy + Owned>(
 }
 
 // With an identifier of a fixed size, no call hangs, allocates or crashes.
-pub fn any_step(node: Int, max_ahead: Limit, saved: Stamp<Int>?, event: Event<Int>) -> Stamp<Int>? {
+pub fn plain_calls_end_cleanly(
+  node: Int,
+  max_ahead: Limit,
+  saved: Stamp<Int>?,
+  event: Event<Int>,
+) -> Stamp<Int>? {
   claim terminates
   claim never allocates
   claim never panics
