@@ -135,6 +135,21 @@ fn main() {
 }
 ```
 
+These commands take it from a new project through its first and second runs.
+
+```sh
+stet new stamps tool empty
+cd stamps
+stet add PATH/TO/THIS/FOLDER local/hlc
+# Now replace src/main.stet with the program above.
+stet needs src/main.stet --fix   # This lets it use its files.
+stet run src/main.stet -- --new  # The first run starts a new node.
+stet run src/main.stet           # Every later run recovers.
+```
+
+Each run prints two stamps, such as `2027-01-06T12:00:00.243646Z#0@oslo`. The second run's are later, and it
+may first wait a second or so for the time to pass the ceiling.
+
 - **Pass `--new` only the first time,** and keep it out of whatever restarts the node. A node that has ever
   stamped isn't new, even if its ceiling is missing.
 - **Confirm only what's safely saved, and never lower the saved ceiling.**
