@@ -37,6 +37,10 @@ bytes, and it's a panic to build such a stamp or to start a clock with one.
 ## The limit
 A stamp that's exactly `max_ahead` ahead is accepted, and so is one from any time in the past.
 
+With a limit so large that it refuses nobody, a peer can send the latest possible time with a nearly full
+counter. Every event after that fails with `CounterOverflow`, even if you resume from your last stamp with a
+smaller limit.
+
 `resume` doesn't apply the limit. So a stamp that this node hasn't accepted, such as the greatest in a log
 that several nodes write to, has to go to `receive`. Otherwise one peer's wrong time becomes yours, and the
 others refuse you too.
@@ -50,7 +54,8 @@ once `now` is a microsecond later.
 
 So a peer that sends a full or nearly full counter usually costs you just a microsecond. But if its stamp is
 exactly `max_ahead` ahead, your events can fail until `now` changes, and it can do that again by sending
-more. With a limit of zero, a full counter at `now` is refused.
+more. If you supply whole milliseconds, each such message can cost you a whole one. With a limit of zero,
+a full counter at `now` is refused.
 
 ## Choosing a reserve
 An offer is the time that the stamp needs, after any moving on, plus the reserve. It stops at the latest

@@ -45,7 +45,8 @@ whose replicas exchange JSON, refuse a peer and restart.
 - **Save a stamp before you use it,** or the last of a batch. Resume from the greatest that this node has
   issued or accepted, since an older one can lead to repeated stamps. `resume` doesn't apply the limit, so
   pass any other stamp to `receive`.
-- **Set `max_ahead` above the most that your machines' times can differ.**
+- **Set `max_ahead` above the most that your machines' times can differ, but don't turn it off.** With a limit
+  so large that it refuses nobody, one message can stop a node for good.
 - **Don't apply a message whose stamp was refused.** You can try it again later. The refusal is
   `TooFarAhead` or, rarely, `CounterOverflow`, which `tick` can fail with too.
 - **Your own time is trusted.** If you once supply a time far in the future, your stamps stay there, and
@@ -155,6 +156,8 @@ may first wait a second or so for the time to pass the ceiling.
 - **Confirm only what's safely saved, and never lower the saved ceiling.**
 - **Restart with `recover`, from the greatest ceiling that you saved,** whether or not you confirmed it.
 - **Run one process at a time, and have one task do the saving.** Don't remove the lock's file.
+- **Keep the ceiling safe from damage.** It has no checksum, so a damaged ceiling can be read as an earlier
+  one. The node's stamps can then go back or repeat, with no warning.
 
 Read [FINE-PRINT.md](FINE-PRINT.md) before you ship either clock. It lists every call, explains these
 warnings, and covers choosing a reserve and moving a running node to a ceiling.
