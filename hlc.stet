@@ -4,7 +4,6 @@
 pub module
 
 import bytes { Bytes }
-import hint
 import json { Json }
 
 must not panic
@@ -162,7 +161,6 @@ fn next_reading(cause: Reading?, now: Moment, max_ahead: Limit, earliest: Moment
 
   // The counter is full, so the stamp moves on, unless that would cross the limit. A clock that's
   // already beyond it may move on, since only its own time going back, or resuming, put it there.
-  hint.cold_path()  // Without this, ordinary stamps are a little slower.
   if time - now == max_ahead or time == latest_time { fail CounterOverflow { time } }
   Reading.first(time + 1us)
 }
