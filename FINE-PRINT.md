@@ -38,8 +38,8 @@ bytes, and it's a panic to build such a stamp or to start a clock with one.
 A stamp that's exactly `max_ahead` ahead is accepted, and so is one from any time in the past.
 
 With a limit so large that it refuses nobody, a peer can send the latest possible time with a nearly full
-counter. Every event after that fails with `CounterOverflow`, even if you resume from your last stamp with a
-smaller limit.
+counter. Once that's full, every event fails with `CounterOverflow`, even if you resume from your last stamp
+with a smaller limit.
 
 `resume` doesn't apply the limit. So a stamp that this node hasn't accepted, such as the greatest in a log
 that several nodes write to, has to go to `receive`. Otherwise one peer's wrong time becomes yours, and the

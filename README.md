@@ -168,8 +168,8 @@ These hold for both clocks, whatever times you supply and whatever your peers se
 - Stamps have one order, on which all nodes agree. Nodes with different identifiers never issue the same one.
 - A stamp is never behind the time that you supplied. It's at most `max_ahead` ahead of that, if your time
   has never gone back and you've never resumed from a stamp beyond the limit.
-- A stamp has the lowest time and counter that come after those of its causes and aren't behind your time,
-  or at or below a ceiling that you recovered from.
+- A stamp's time is the latest of your time, the last stamp's and the peer's. Only a full counter or a
+  recovery can make it later.
 - A stamp is refused only for a peer beyond the limit, a full counter that
   [can't move on](FINE-PRINT.md#full-counters), or a time that no confirmed ceiling covers. The first of
   those is reported, and the clock is unchanged.
@@ -179,8 +179,9 @@ These hold for both clocks, whatever times you supply and whatever your peers se
 
 These hold under a ceiling.
 - The order of a node's stamps survives a crash at any point, even between saving and confirming.
-- A confirmed ceiling lets through just the stamps that don't pass it, and changes none of them. The clock's
-  ceiling never goes down, and every offer is above it.
+- A confirmed ceiling lets through just the stamps that don't pass it. Unless the clock has recovered, those
+  are the stamps that a `HybridClock` would give.
+- Confirming never lowers the clock's ceiling, and each offer is above that ceiling when it's made.
 - If a call is refused with an offer, and you confirm that and repeat the call at once, it succeeds.
 - Recovery is refused exactly when your time isn't past the ceiling, so crashes push stamps no further ahead.
 

@@ -70,8 +70,8 @@ spec fn excess(time: Moment, bound: Moment, max_ahead: Limit) -> Int {
 //
 // Number the stamps beyond that limit in order, from 0 for counter 0 in the first microsecond. Each
 // microsecond has `counters` of them, and a stamp within the limit gets a negative number. No
-// peer's stamp is accepted out there, so an event adds at most one, and n events can't reach number
-// n.
+// peer's stamp is accepted out there, so an event adds at most one to the number, which therefore
+// stays below the count of events.
 spec fn is_in_reach<Node: Ordered + Copy + Owned>(
   stamp: Stamp<Node>,
   bound: Moment,
